@@ -1,0 +1,89 @@
+// What the front half means to do, and what it takes to talk him out of it.
+import ./routine { Direction, Routine, dance_ticks, instead_of }
+
+// The centimeters of stretch that sway him during an opening step, and after he has committed.
+pub const firm_pull = 32
+pub const desperate_pull = 58
+
+// A pull has to last this long, so that a stumble isn't taken for a tug.
+pub const tug_ticks = 12
+
+// No opening step is shown for less than a second.
+pub const shortest_opening = 60
+pub type OpeningTicks = Int where shortest_opening <= it <= 600
+
+pub data Pull { force: Int = 0, direction: Direction = :back }
+
+pub type Mind {
+  pub readonly routine: Routine,
+  pub readonly opening_ticks: OpeningTicks,
+  // The ticks since he began this routine's opening step.
+  pub readonly age: Size = 0,
+  pub readonly pulled_for: Size = 0,
+  // One tug changes his mind once, however long it's held.
+  pub readonly is_tug_spent: Bool = false,
+}
+
+pub fn Mind.new(routine: Routine, opening_ticks: OpeningTicks) -> Mind {
+  Mind { routine, opening_ticks }
+}
+
+pub fn Mind.is_committed(self) -> Bool { @age >= @opening_ticks }
+
+// Whether this is the routine's last tick.
+pub fn Mind.is_finished(self) -> Bool { @age >= @opening_ticks + dance_ticks - 1 }
+
+pub fn Mind.pull_needed(self) -> Int {
+  if @is_committed() { desperate_pull } else { firm_pull }
+}
+
+// How far he is through the opening step, or else through the dance, from 0 to 1.
+pub fn Mind.progress(self) -> F64 {
+  if not @is_committed() { return F64(@age) / F64(@opening_ticks) }
+  F64(@age - @opening_ticks) / F64(dance_ticks)
+}
+
+// A pull toward where he's already going is no argument.
+fn Mind.is_swayed_by(self, pull: Pull) -> Bool {
+  not @is_tug_spent
+    and pull.force >= @pull_needed()
+    and instead_of(@routine, pull.direction) != @routine
+}
+
+// Either he carries on with the same routine, or he starts an opening step from its beginning. He
+// only starts one early after enough pull.
+pub spec fn may_follow(earlier: Mind, later: Mind, pull: Pull) -> Bool {
+  is_enough = pull.force >= earlier.pull_needed()
+  carries_on = later.age == earlier.age + 1 and later.routine == earlier.routine
+  may_start = earlier.is_finished() or (is_enough and earlier.pulled_for + 1 >= tug_ticks)
+  counts_pull = later.pulled_for == 0 or (is_enough and later.pulled_for == earlier.pulled_for + 1)
+  (carries_on or (later.age == 0 and may_start))
+    and counts_pull
+    and later.opening_ticks == earlier.opening_ticks
+}
+
+// His mind a tick later. `idea` is the routine that he'll go on to if this one is over.
+pub fn Mind.next(self, pull: Pull, idea: Routine) -> Mind {
+  claim may_follow(self, result, pull)
+
+  // He can't be stubborn: a tug that's firm and long enough always works.
+  claim if not @is_finished() and @is_swayed_by(pull) and @pulled_for + 1 >= tug_ticks {
+    result.routine != @routine and result.routine == instead_of(@routine, pull.direction)
+  }
+
+  is_tug_spent = @is_tug_spent and pull.force > 0
+  if @is_finished() {
+    return Mind { routine: idea, opening_ticks: @opening_ticks, is_tug_spent }
+  }
+
+  pulled_for = if @is_swayed_by(pull) { @pulled_for + 1 } else { 0 }
+  if pulled_for < tug_ticks {
+    return Mind { ..self, age: @age + 1, pulled_for, is_tug_spent }
+  }
+
+  Mind {
+    routine: instead_of(@routine, pull.direction),
+    opening_ticks: @opening_ticks,
+    is_tug_spent: true,
+  }
+}

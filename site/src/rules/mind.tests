@@ -1,0 +1,44 @@
+fn pulled(start: Mind, force: Int, direction: Direction, ticks: Int) -> Mind {
+  var mind = start
+  for _ in 0..ticks { mind = mind.next(Pull { force, direction }, :cancan) }
+  mind
+}
+
+fn left_alone(start: Mind, ticks: Int) -> Mind { pulled(start, 0, :back, ticks) }
+
+test "he shows the opening step, dances for two seconds, and shows the next" {
+  start = Mind(:gallop, 90)
+  expect not left_alone(start, 89).is_committed()
+  expect left_alone(start, 90).is_committed()
+  expect left_alone(start, 209).routine == :gallop
+  expect left_alone(start, 210) == Mind(:cancan, 90)
+}
+
+test "a tug has to be both firm and held" {
+  start = Mind(:gallop, 90)
+  expect pulled(start, 31, :left, 80).routine == :gallop
+  expect pulled(start, 500, :left, 11).routine == :gallop
+  expect pulled(start, 32, :left, 12).routine == :wheel_left
+}
+
+test "two short pulls don't add up to a tug" {
+  rested = left_alone(pulled(Mind(:gallop, 90), 40, :left, 11), 1)
+  expect pulled(rested, 40, :left, 11).routine == :gallop
+}
+
+test "once he has committed it takes a harder pull, and he shows the new step first" {
+  committed = left_alone(Mind(:gallop, 90), 90)
+  expect pulled(committed, 57, :back, 100).routine == :gallop
+  swayed = pulled(committed, 58, :back, 12)
+  expect swayed.routine == :reverse_trot and not swayed.is_committed()
+}
+
+test "one tug straightens out a turn, and it takes a second to turn him the other way" {
+  straightened = pulled(Mind(:wheel_left, 90), 40, :right, 60)
+  expect straightened.routine == :trot
+  expect pulled(left_alone(straightened, 1), 40, :right, 12).routine == :wheel_right
+}
+
+test "pulling the way that he's going doesn't make him start again" {
+  expect pulled(Mind(:wheel_left, 90), 40, :left, 50).age == 50
+}
