@@ -1,5 +1,6 @@
 // Two actors, and the cloth between them.
 import ./mind { Mind, Pull }
+import ./routine { Routine }
 import ./stage
 import ./vector { Vector }
 
@@ -43,6 +44,8 @@ pub fn Horse.new(front: Vector, heading: F64) -> Horse {
 // Where a place on the stage is from the front half's point of view.
 pub fn Horse.relative(self, place: Vector) -> Vector { (place - @front).turned(-@heading) }
 
+pub fn Horse.is_on(self, mark: Vector) -> Bool { @front.distance_to(mark) <= stage.mark_radius }
+
 // How far the back half is from where it belongs.
 pub fn Horse.offset(self) -> Vector { @relative(@hind) + Vector { y: body_length } }
 
@@ -68,9 +71,10 @@ pub fn Horse.lead(edit self, mind: Mind, spotlight: Vector?) -> stage.Edge? {
   // He goes nowhere until the opening step is over.
   claim if not mind.is_committed() { identical(self, old self) }
 
-  if not mind.is_committed() { return none }
+  if mind.is_committed() { @dance(mind.routine, spotlight) } else { none }
+}
 
-  routine = mind.routine
+pub fn Horse.dance(edit self, routine: Routine, spotlight: Vector?) -> stage.Edge? {
   @heading += routine.turn
   if routine is :trot | :gallop and spotlight is some(place) { @veer_toward(place) }
 

@@ -27,6 +27,8 @@ pub table PropKind | label: Str {
 
 pub data Prop { key kind: PropKind, at: Vector }
 
+pub fn Prop.is_hit_by(self, actor: Vector) -> Bool { @at.distance_to(actor) <= prop_radius }
+
 // The nearest place that's at least `inset` from every edge.
 pub fn kept_within(place: Vector, inset: F64) -> Vector {
   Vector {
