@@ -1,0 +1,141 @@
+// One tick of a performance. A frame holds all that's needed to draw it, from either side of the
+// cloth.
+import ./horse { Horse, Input }
+import ./mind { Mind, Pull }
+import ./routine { Routine, dance_ticks }
+import ./seam { Seam }
+import ./show { Show }
+import ./stage { Edge, Prop, PropKind }
+import ./vector { Vector }
+
+// A routine counts as danced together if the back half is in step for this much of it.
+const ticks_in_step_needed = dance_ticks * 2 / 3
+
+// After a split, the stagehands take this long to find the rope for the curtain.
+const curtain_delay = 210
+
+pub type Event =
+  | danced(Routine)
+  | fumbled(Routine)
+  | talked_out_of(Routine)
+  | hit_mark(number: Int)
+  | toppled(PropKind)
+  | bumped(Edge)
+  | lost_stitch
+  | split
+
+pub type Ending = bowed | out_of_time | split
+
+pub data Fall { prop: PropKind, tick: Int }
+
+pub data Frame {
+  show: Show,
+  tick: Int = 0,
+  horse: Horse,
+  // The pull that he felt as this tick began.
+  pull: Pull = Pull {},
+  mind: Mind,
+  seam: Seam = Seam(),
+  split_for: Int = 0,
+  marks_hit: Int = 0,
+  falls: List<Fall> = [],
+  // These two start again with each routine.
+  ticks_in_step: Int = 0,
+  has_bumped: Bool = false,
+  events: List<Event> = [],
+}
+
+// The mark to head for, until they've all been hit.
+pub fn Frame.next_mark(self) -> Vector? { @show.marks().get(@marks_hit) }
+
+pub fn Frame.ticks_since_fall(self, prop: PropKind) -> Int? {
+  @falls.first_where(fall => fall.prop == prop).map(fall => @tick - fall.tick)
+}
+
+pub fn Frame.standing_props(self) -> List<Prop> {
+  @show.props().filter(prop => @ticks_since_fall(prop.kind) is none)
+}
+
+// Why the show ends with this frame, if it does. The band plays on for a horse that has earned its
+// bow.
+pub fn Frame.ending(self) -> Ending? {
+  if @seam.is_split() {
+    return if @split_for >= curtain_delay { :split } else { none }
+  }
+
+  if @mind.routine == :bow and @mind.is_finished() { return :bowed }
+  overtime = if @next_mark() is none { 2 * (@mind.opening_ticks + dance_ticks) } else { 0 }
+  if @tick >= @show.ticks() + overtime { :out_of_time } else { none }
+}
+
+// The rules that hold between any frame and the next.
+pub spec fn may_follow(earlier: Frame, later: Frame) -> Bool {
+  stays_put = identical(later.horse.front, earlier.horse.front)
+    and identical(later.horse.heading, earlier.horse.heading)
+  mind.may_follow(earlier.mind, later.mind, later.pull)
+    and seam.may_follow(earlier.seam, later.seam)
+    and (later.mind.is_committed() or stays_put)
+}
+
+// The frame after this one. `idea` is the routine that comes next if this one is over.
+pub fn Frame.next(self, input: Input, idea: Routine) -> Frame {
+  claim may_follow(self, result)
+
+  pull = if @seam.is_split() { Pull {} } else { @horse.pull(input.legs) }
+  var later = Frame { ..self, tick: @tick + 1, pull, mind: @mind.next(pull, idea), events: [] }
+  edge = later.horse.lead(later.mind, @next_mark())
+  later.horse.follow(input, @seam.is_split())
+  later.seam = @seam.next(later.horse.strain())
+
+  if later.mind.age == 0 { later.note_new_routine(@mind) }
+  later.note_wear(@seam)
+  later.note_crashes(edge)
+  if not later.seam.is_split() {
+    later.note_dancing()
+    later.note_mark()
+  }
+
+  later
+}
+
+fn Frame.note_new_routine(edit self, earlier: Mind) {
+  if not earlier.is_finished() { @events.push(:talked_out_of(earlier.routine)) }
+  @ticks_in_step = 0
+  @has_bumped = false
+}
+
+fn Frame.note_wear(edit self, earlier: Seam) {
+  if @seam.is_split() { @split_for += 1 }
+  if @seam.stitches < earlier.stitches {
+    @events.push(if @seam.is_split() { :split } else { :lost_stitch })
+  }
+}
+
+fn Frame.note_crashes(edit self, edge: Edge?) {
+  if edge is some(hit) and not @has_bumped {
+    @has_bumped = true
+    @events.push(:bumped(hit))
+  }
+
+  for prop in @standing_props() {
+    if prop.is_hit_by(@horse.front) or prop.is_hit_by(@horse.hind) {
+      @falls.push(Fall { prop: prop.kind, tick: @tick })
+      @events.push(:toppled(prop.kind))
+    }
+  }
+}
+
+fn Frame.note_dancing(edit self) {
+  if @mind.is_committed() and @horse.is_in_step(@mind) { @ticks_in_step += 1 }
+  if @mind.is_finished() {
+    is_together = @ticks_in_step >= ticks_in_step_needed
+    @events.push(if is_together { :danced(@mind.routine) } else { :fumbled(@mind.routine) })
+  }
+}
+
+fn Frame.note_mark(edit self) {
+  if @next_mark() is some(mark) and @horse.is_on(mark) {
+    @marks_hit += 1
+    @events.push(:hit_mark(@marks_hit))
+  }
+}
