@@ -1,0 +1,98 @@
+// The game's promises, as a player would put them. Each is proved for every tick of every
+// performance, whatever keys are held. The numbers are written out on purpose, so that changing a
+// constant elsewhere can't quietly weaken a promise.
+import ./performance { Performance }
+
+// Whenever he's dancing a routine, he has first shown its opening step for a whole second, and has
+// kept to that routine since.
+pub proof fn shows_the_opening_step_first(performance: Performance, tick: Int) {
+  spec frames = performance.frames
+
+  require 0 <= tick < frames.size and frames[tick].mind.is_committed()
+
+  spec start = tick - frames[tick].mind.age
+  claim 0 <= start and start + 60 <= tick
+  claim every earlier in start..start + 60 { not frames[earlier].mind.is_committed() }
+  claim every earlier in start..tick { frames[earlier].mind.routine == frames[tick].mind.routine }
+
+  age_is_honest(performance, tick)
+}
+
+// An opening step never takes him anywhere, so he can't move off without having shown one.
+pub proof fn stands_still_until_committed(performance: Performance, tick: Int) {
+  spec frames = performance.frames
+
+  require 1 <= tick < frames.size and not frames[tick].mind.is_committed()
+
+  claim identical(frames[tick].horse.front, frames[tick - 1].horse.front)
+  claim identical(frames[tick].horse.heading, frames[tick - 1].horse.heading)
+}
+
+// If he drops a routine before its end, he has just been pulled by 32 cm for a fifth of a second.
+pub proof fn changes_his_mind_only_under_pull(performance: Performance, tick: Int) {
+  spec frames = performance.frames
+
+  require 1 <= tick < frames.size and not frames[tick - 1].mind.is_finished()
+  require frames[tick].mind.routine != frames[tick - 1].mind.routine or frames[tick].mind.age == 0
+
+  claim tick >= 12
+  claim every earlier in tick - 11..=tick { frames[earlier].pull.force >= 32 }
+
+  pull_count_is_honest(performance, tick - 1)
+}
+
+// No stitch goes, the last included, unless the warning has just shown for three quarters of a
+// second. The costume starts whole, so that's the only way for it to split.
+pub proof fn tears_only_after_the_warning(performance: Performance, tick: Int) {
+  spec frames = performance.frames
+
+  require 1 <= tick < frames.size
+  require frames[tick].seam.stitches != frames[tick - 1].seam.stitches
+    or frames[tick].seam.is_split() != frames[tick - 1].seam.is_split()
+
+  claim not frames[0].seam.is_split() and tick > 45
+  claim every earlier in tick - 45..tick { frames[earlier].seam.is_warning() }
+
+  warning_count_is_honest(performance, tick - 1)
+}
+
+// Each of these shows, by induction, that a counter tells the truth about the frames before it.
+
+proof fn age_is_honest(performance: Performance, tick: Int) {
+  spec frames = performance.frames
+
+  require 0 <= tick < frames.size
+
+  spec start = tick - frames[tick].mind.age
+  claim start >= 0
+  claim every earlier in start..=tick {
+    frames[earlier].mind.age == earlier - start
+      and frames[earlier].mind.routine == frames[tick].mind.routine
+  }
+
+  if tick > 0 { age_is_honest(performance, tick - 1) }
+}
+
+proof fn pull_count_is_honest(performance: Performance, tick: Int) {
+  spec frames = performance.frames
+
+  require 0 <= tick < frames.size
+
+  spec start = tick + 1 - frames[tick].mind.pulled_for
+  claim start >= 1
+  claim every earlier in start..=tick { frames[earlier].pull.force >= 32 }
+
+  if tick > 0 { pull_count_is_honest(performance, tick - 1) }
+}
+
+proof fn warning_count_is_honest(performance: Performance, tick: Int) {
+  spec frames = performance.frames
+
+  require 0 <= tick < frames.size
+
+  spec start = tick + 1 - frames[tick].seam.warned_for
+  claim start >= 1
+  claim every earlier in start..=tick { frames[earlier].seam.is_warning() }
+
+  if tick > 0 { warning_count_is_honest(performance, tick - 1) }
+}
