@@ -56,8 +56,8 @@ test "a tug that's never let go changes his mind once, and then tears the costum
 
 test "time runs out on the last tick, unless there's a bow to take" {
   start = starting(:trot, 0.0, 400.0)
-  expect Frame { ..start, tick: 5399 }.ending() is none
-  expect Frame { ..start, tick: 5400 }.ending() == :out_of_time
-  expect Frame { ..start, tick: 5400, marks_hit: 4 }.ending() is none
-  expect Frame { ..start, tick: 5760, marks_hit: 4 }.ending() == :out_of_time
+  expect Frame { ..start, tick: 4799 }.ending() is none
+  expect Frame { ..start, tick: 4800 }.ending() == :out_of_time
+  expect Frame { ..start, tick: 4800, marks_hit: 4 }.ending() is none
+  expect Frame { ..start, tick: 5160, marks_hit: 4 }.ending() == :out_of_time
 }

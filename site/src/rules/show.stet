@@ -6,7 +6,7 @@ import ./vector { Vector }
 
 // `sense` is the chance that the front half picks a routine for a reason, and not on a whim.
 pub table Show | title: Str        | opening_ticks: OpeningTicks | seconds: Int | sense: F64 {
-  rehearsal    | "Dress Rehearsal" | 150                         | 90           | 0.65
+  rehearsal    | "Dress Rehearsal" | 150                         | 80           | 0.55
   matinee      | "Matinée"         | 105                         | 90           | 0.5
   gala         | "Gala Night"      | 75                          | 100          | 0.35
 }

@@ -1,0 +1,61 @@
+// A back half that plays by itself, with the same keys as the player. It performs behind the title,
+// advises the prompter, and shows the tests that each show can be won.
+import ./frame { Frame }
+import ./horse { Input }
+import ./improvising
+import ./performance { Performance }
+import ./routine { Direction, Routine, instead_of }
+import ./show { Show }
+import ./vector { Vector }
+
+// Like a person, it takes a moment to read an opening step, and ignores a small drift.
+const reading_ticks = 24
+const slack = 10.0
+
+// A tug has to save this many centimeters of walking to be worth the time.
+const worthwhile_saving = 150.0
+
+pub fn perform(show: Show, seed: Int) -> Performance {
+  var performance = Performance(show, seed)
+  while not performance.is_over() { performance.advance(input_for(performance.now())) }
+  performance
+}
+
+pub fn input_for(now: Frame) -> Input {
+  mind = now.mind
+  has_read_step = mind.age >= reading_ticks
+  if has_read_step and not mind.is_committed() and tug_to_make(now) is some(tug) {
+    return Input { legs: legs_for(tug) }
+  }
+
+  offset = now.horse.offset()
+  Input {
+    legs: Vector { x: correction(offset.x), y: correction(offset.y) },
+    is_kicking: has_read_step and mind.routine == :cancan,
+  }
+}
+
+// The tug that would do most good, if the routine that he's showing is a bad one.
+pub fn tug_to_make(now: Frame) -> Direction? {
+  mark = try now.next_mark()
+  routine = now.mind.routine
+  if routine == :cancan { return none }
+
+  best = try Direction.all.min_by(tug => cost(now, instead_of(routine, tug), mark).to_int_clamped())
+  saving = cost(now, routine, mark) - cost(now, instead_of(routine, best), mark)
+  if saving >= worthwhile_saving { best } else { none }
+}
+
+fn cost(now: Frame, routine: Routine, mark: Vector) -> F64 {
+  improvising.outlook(now.horse, routine, mark, now.standing_props()).cost
+}
+
+fn correction(drift: F64) -> F64 {
+  if drift.abs() > slack { -drift.sign() } else { 0.0 }
+}
+
+table legs_for(tug: Direction) -> Vector {
+  :left  => Vector { x: -1.0 }
+  :right => Vector { x: 1.0 }
+  :back  => Vector { y: -1.0 }
+}

@@ -1,0 +1,20 @@
+import ./review { Review }
+
+fn idle(show: Show, seed: Int) -> Review {
+  var performance = Performance(show, seed)
+  while not performance.is_over() { performance.advance(Input {}) }
+  Review(performance.frames)
+}
+
+test "each show can earn five stars, and a back half that pays attention never loses a stitch" {
+  show = each(Show.rehearsal, Show.matinee, Show.gala)
+  reviews = List.filled_by(8, seed => Review(perform(show, seed).frames))
+  expect reviews.any(review => review.stars() == 5)
+  expect reviews.count(review => review.ending == :bowed) >= 6
+  expect reviews.all(review => review.stitches == 10)
+}
+
+test "a back half that does nothing never changes his mind, and the gala tears it off" {
+  review = idle(:gala, each(0..4))
+  expect review.tugs == 0 and review.ending == :split
+}
