@@ -1,0 +1,43 @@
+// What the player is holding down.
+import ./rules/horse { Input }
+import ./rules/vector { Vector }
+
+pub table Control | label: Str | symbol: Str {
+  forward         | "Forward"  | "↑"
+  left            | "Left"     | "←"
+  back            | "Back"     | "↓"
+  right           | "Right"    | "→"
+  kick            | "Kick"     | "Space"
+}
+
+// These are physical keys, so WASD is in the same place on any layout.
+pub table control_for(code: Str) -> Control? {
+  "ArrowUp" or "KeyW"    => :forward
+  "ArrowLeft" or "KeyA"  => :left
+  "ArrowDown" or "KeyS"  => :back
+  "ArrowRight" or "KeyD" => :right
+  "Space"                => :kick
+  else                   => none
+}
+
+// Two keys can hold one control, and letting go of one of them mustn't release it.
+pub type Holder = keyboard(code: Text) | pointer(id: Int)
+
+var held = Map<Holder, Control>()
+
+pub live input = Input {
+  legs: Vector { x: axis(:left, :right), y: axis(:back, :forward) },
+  is_kicking: is_held(:kick),
+}
+
+pub fn is_held(control: Control) -> Bool { @held.any((_, other) => other == control) }
+
+pub fn hold(holder: Holder, control: Control) { @held[holder] = control }
+
+pub fn release(holder: Holder) { _ = @held.swap_remove(holder) }
+
+pub fn release_all() { @held = Map() }
+
+fn axis(negative: Control, positive: Control) -> F64 {
+  (if is_held(positive) { 1.0 } else { 0.0 }) - (if is_held(negative) { 1.0 } else { 0.0 })
+}

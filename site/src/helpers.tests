@@ -1,0 +1,23 @@
+// Steps and questions that the page tests share.
+import test_tabs { BrowserTab, css, open_tab }
+import ./rules/vector { Vector }
+
+pub fn start(title: Str, frame_rate: Int = 20) -> BrowserTab {
+  tab = open_tab("/")
+  tab.set_frame_rate(frame_rate)
+  tab.click("Play the {title}")
+  tab
+}
+
+// The arguments of one step in an element's transform, such as "rotate".
+pub fn transform_of(tab: BrowserTab, selector: Str, step: Str) -> List<F64> {
+  transform = tab.attribute(css(selector), "transform") else panic("it has no transform")
+  (_, rest) = transform.cut_text("{step}(")
+  (inside, _) = (rest else panic("it has no such step")).cut(')')
+  inside.split(' ').list().map(word => word.to_float() else panic("that isn't a number"))
+}
+
+pub fn place_of(tab: BrowserTab, selector: Str) -> Vector {
+  numbers = transform_of(tab, selector, "translate")
+  Vector { x: numbers[0], y: numbers[1] }
+}
