@@ -45,3 +45,15 @@ test "the chalk star moves on once its mark is hit" {
   expect tab.texts(css(".mark")) == ["2"]
     and place_of(tab, ".mark") == Vector { x: 200.0, y: -440.0 }
 }
+
+test "the cloth goes taut, then strains, and then shows each stitch that it has lost" {
+  tab = start("Dress Rehearsal")
+  expect tab.count(css(".taut")) == 0 and tab.count(css(".stitch")) == 10
+  tab.key_down("left")
+  wait(700ms)
+  expect tab.count(css(".taut")) == 1 and tab.count(css(".straining")) == 0
+  wait(700ms)
+  expect tab.count(css(".straining")) == 1 and tab.count(css(".stitch")) == 10
+  wait(850ms)
+  expect tab.count(css(".stitch")) == 7 and tab.count(css(".loose-thread")) == 3
+}

@@ -14,3 +14,13 @@ pub fn from_above(place: Vector) -> Vector { Vector { x: place.x, y: 0.0 - place
 pub fn scatter(index: Int) -> F64 {
   ((F64(index + 1) * 12.9898).sin() * 43758.5453).floor_mod(1.0)
 }
+
+// A smooth closed curve that passes near each of the points.
+pub fn loop_around(points: [Vector]) -> Text {
+  var path = "M{point(between(points[points.size - 1], points[0], 0.5))}"
+  for i, corner in points {
+    path.add("Q{point(corner)} {point(between(corner, points[(i + 1) % points.size], 0.5))}")
+  }
+
+  "{path}Z"
+}

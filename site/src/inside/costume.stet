@@ -2,6 +2,9 @@
 import ../drawing { from_above, point }
 import ../footwork
 import ../rules/frame { Frame }
+import ../rules/horse { Horse }
+import ../rules/vector { Vector }
+import ./cloth { Cloth }
 import ./floor { Floor }
 import ./shoes { FrontLegs, HindLegs }
 
@@ -16,8 +19,7 @@ pub view Inside(now: Frame) {
     role="img"
     aria-label="Inside the costume: floorboards, chalk marks and Gerald's heels"
   >
-    // The picture leans after him a little, to keep his shoes in sight.
-    <g transform="translate({point(from_above(horse.stretch().unit()) * min(horse.stretch().length() * 0.35, 40.0))})">
+    <g transform="translate({point(lean(horse))})">
       <g
         class="floor"
         transform="rotate({horse.heading.round_to(2)}) translate({point(from_above(horse.hind) * -1.0)})"
@@ -28,6 +30,13 @@ pub view Inside(now: Frame) {
         <FrontLegs feet={footwork.front_feet(now.mind)}/>
       </g>
       <HindLegs feet={footwork.hind_feet(now)}/>
+      <Cloth now={now}/>
     </g>
   </svg>
+}
+
+// The picture leans after him a little, to keep his shoes in sight.
+fn lean(horse: Horse) -> Vector {
+  stretch = horse.stretch()
+  from_above(stretch.unit()) * min(stretch.length() * 0.35, 40.0)
 }
