@@ -17,4 +17,4 @@
 body { background: var(--night) }
 main { color: var(--cream); background: var(--night) }
 
-.inside { display: block; width: 100%; height: 100%; background: #120904 }
+.inside { display: block; width: 100%; height: 100% }

@@ -1,4 +1,5 @@
 // The performance that's under way.
+import ./commentary
 import ./controls
 import ./metronome { Metronome }
 import ./rules/performance { Performance }
@@ -10,6 +11,7 @@ pub var scene = Scene.foyer
 var performance = Performance(:rehearsal, 0)
 
 pub live now = @performance.now()
+pub live recent_event = commentary.recent_event(@performance.frames, @now.tick)
 
 pub fn begin(show: Show) {
   @performance = Performance(show, Random.below(1_000_000_000))

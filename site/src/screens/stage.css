@@ -1,1 +1,41 @@
-.stage { position: fixed; inset: 0; overflow: hidden; user-select: none; -webkit-user-select: none }
+.stage {
+  position: fixed;
+  inset: 0;
+  display: grid;
+  grid-template:
+    "header header header" 0
+    ".      news   ." 3rem
+    "gauges floor  crib" minmax(0, 1fr)
+    "prompt prompt prompt" auto
+    / 16rem minmax(0, 1fr) 16rem;
+  padding: 1rem 1.5rem;
+  overflow: hidden;
+  -webkit-user-select: none;
+  user-select: none;
+}
+
+/* The cloth spills out of the picture's cell, and fills the window behind everything else. */
+.picture { grid-area: floor; z-index: -1; min-height: 0 }
+.picture :global(svg) { overflow: visible }
+
+header { grid-area: header; display: flex; align-items: start; justify-content: space-between }
+.gauges { grid-area: gauges; display: grid; gap: 1.25rem; align-content: start; padding-top: 2rem }
+
+.news { grid-area: news; display: grid; place-items: center; text-align: center }
+.news p { margin: 0 }
+.heard { font: italic clamp(1.05rem, 2vw, 1.5rem) / 1.15 var(--font-heading); text-shadow: 0 1px 8px #000 }
+.strain-warning { padding: 0.45rem 1rem; border-radius: 2rem; background: #c81e10; color: white; font-size: clamp(0.85rem, 1.6vw, 1.2rem); font-weight: bold; box-shadow: 0 0 2.5rem var(--alarm) }
+
+.prompt {
+  grid-area: prompt;
+  justify-self: center;
+  width: min(100%, 44rem);
+  margin: 0;
+  padding: 0.5rem 1rem 0.7rem;
+  border-radius: 0.5rem;
+  background: var(--cream);
+  color: #2c1219;
+  font: bold clamp(1rem, 1.8vw, 1.3rem) / 1.2 var(--font-heading);
+  text-align: center;
+}
+.prompt small { display: block; color: #8c1410; font: 0.65rem / 1.6 var(--font-sans); letter-spacing: 0.15em; text-transform: uppercase }

@@ -1,9 +1,31 @@
 // The screen on which the game is played.
+import ../commentary
 import ../game
 import ../inside/costume { Inside }
+import ../prompter
+import ./gauges { RoutineGauge, StrainGauge, Tally }
 
 pub view Stage() {
   <section class="stage" aria-label="On stage">
-    <Inside now={game.now}/>
+    <div class="picture"><Inside now={game.now}/></div>
+    <header>
+      <Tally now={game.now}/>
+    </header>
+    <div class="gauges">
+      <RoutineGauge now={game.now}/>
+      <StrainGauge now={game.now}/>
+    </div>
+    <div class="news">
+      if game.now.seam.is_warning() {
+        <p class="strain-warning" role="alert">"The seam is straining! Get back behind him!"</p>
+      } else {
+        <p class="heard" role="status">
+          if game.recent_event is some(event) { {commentary.as_heard(event)} }
+        </p>
+      }
+    </div>
+    if game.now.show == :rehearsal {
+      <p class="prompt"><small>"Prompter"</small><span>{prompter.prompt(game.now)}</span></p>
+    }
   </section>
 }

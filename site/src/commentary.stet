@@ -1,0 +1,39 @@
+// The words for what happens in a performance.
+import ./rules/frame { Event, Frame }
+
+const caption_ticks = 110
+
+const grumbles: List<Text> = [
+  "Oh, all right then.",
+  "I was going to do that anyway.",
+  "Who's the head here?",
+  "Mind my braces!",
+  "Everyone's a director.",
+]
+
+// The last thing to happen by this tick, if it's still fresh.
+pub fn recent_event(frames: [Frame], tick: Int) -> Event? {
+  eventful = try frames[max(tick - caption_ticks, 0)..=tick].last_where(
+    moment => not moment.events.is_empty()
+  )
+  eventful.events.last()
+}
+
+// What it sounds like from inside the costume.
+pub fn as_heard(event: Event) -> Text {
+  match event {
+    :danced(routine) => "Applause for the {routine.label}!"
+    :fumbled(routine) => "Sniggers. That wasn't much of a {routine.label}."
+    :talked_out_of(routine) => "Gerald: “{grumbles[Int(routine) % grumbles.size]}”"
+    :hit_mark(number) => "A cheer! That was mark {number}."
+    :toppled(:churn) => "A long, rolling clang."
+    :toppled(:beanstalk) => "A creak, a pause, and a tremendous rustle."
+    :toppled(:cake) => "A splat, in three tiers."
+    :toppled(:dame) => "A shriek, in a rich baritone."
+    :bumped(:pit) => "A trombone, cut off in mid-note."
+    :bumped(:backcloth) => "Gerald: “Who put that sky there?”"
+    :bumped(:wings) => "A thud. The stage manager says a word."
+    :lost_stitch => "Ping! There goes a stitch."
+    :split => "R-r-r-rip. It's suddenly very drafty."
+  }
+}

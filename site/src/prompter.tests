@@ -1,0 +1,37 @@
+import ./rules/horse { Input }
+import ./rules/performance { Performance }
+import ./rules/review { Review }
+import ./rules/vector { Vector }
+
+fn obeying(advice: Str) -> Input {
+  if advice.contains("Get ready") and not advice.contains("early") { return Input {} }
+  Input {
+    legs: Vector {
+      x: named(advice, "→") - named(advice, "←"),
+      y: named(advice, "↑") - named(advice, "↓"),
+    },
+    is_kicking: advice.contains("Kick"),
+  }
+}
+
+fn named(advice: Str, key: Str) -> F64 {
+  if advice.contains(key) { 1.0 } else { 0.0 }
+}
+
+// The player does just what the prompter says, a third of a second late.
+fn obedient_rehearsal(seed: Int) -> Review {
+  var performance = Performance(:rehearsal, seed)
+  while not performance.is_over() {
+    advice = prompt(performance.frames[max(performance.frames.size - 21, 0)])
+    performance.advance(obeying(advice))
+  }
+
+  Review(performance.frames)
+}
+
+test "the prompter's advice is good, even for slow hands" {
+  reviews = List.filled_by(10, obedient_rehearsal)
+  expect reviews.map(review => review.stitches) == List.filled(10, 10)
+  expect reviews.all(review => review.earns(:in_step))
+  expect reviews.count(review => review.ending == :bowed) >= 8
+}

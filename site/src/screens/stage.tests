@@ -1,0 +1,53 @@
+import test_tabs { becomes_true, css, role, wait }
+import ../helpers { start }
+
+with test_tabs
+
+test "the tally and the gauges follow the first routine" {
+  tab = start("Dress Rehearsal")
+  expect tab.texts(css(".tally dd")) == ["0 of 4", "10", "1:20"]
+  expect tab.texts(css(".gauge")) == ["Opening step: watch his feet", "The cloth: easy"]
+  expect tab.is_visible("Foot forward: that's a trot. Get ready to hold ↑.")
+
+  wait(3200ms)
+  expect tab.texts(css(".gauge")) == ["The trot: out of step", "The cloth: taut"]
+  expect tab.is_visible("Now hold ↑!")
+  tab.key_down("up")
+  wait(1200ms)
+  expect tab.texts(css(".gauge")) == ["The trot: in step", "The cloth: easy"]
+  expect tab.texts(css(".tally dd")) == ["1 of 4", "10", "1:16"]
+  expect tab.is_visible("A cheer! That was mark 1.")
+  wait(500ms)
+  expect tab.is_visible("Applause for the trot!")
+  wait(2s)
+  expect not tab.is_visible("Applause for the trot!")
+}
+
+test "a nudge leaves his mind alone, and a firm tug changes it" {
+  tab = start("Dress Rehearsal")
+  tab.key_down("right")
+  wait(300ms)
+  tab.key_up("right")
+  wait(1s)
+  expect tab.has_text(css(".prompt"), "trot")
+
+  tab.key_down("right")
+  wait(700ms)
+  expect tab.is_visible("Gerald: “Oh, all right then.”")
+    and tab.is_visible("That told him. Now let go!")
+  tab.key_up("right")
+  wait(2s)
+  expect tab.texts(css(".routine")) == ["Opening step: watch his feet"]
+  wait(500ms)
+  expect tab.has_text(css(".routine"), "The right wheel")
+}
+
+test "the warning is on the screen before a stitch goes, however slow the machine" {
+  tab = start("Dress Rehearsal", frame_rate: each(1, 30))
+  expect not tab.is_visible(role(:alert))
+  tab.key_down("left")
+  expect becomes_true(10s, () => tab.is_visible(role(:alert)))
+  expect tab.texts(css(".tally dd"))[1] == "10"
+  expect becomes_true(60s, () => tab.texts(css(".strain")) == ["The cloth: split"])
+  expect tab.texts(css(".tally dd"))[1] == "0"
+}
