@@ -1,6 +1,7 @@
 // The Back Half: a game in which the player is the rear of a pantomime horse.
 import ./controls
 import ./game
+import ./screens/seats { Seats }
 import ./screens/stage { Stage }
 
 fn press(event: KeyEvent) {
@@ -15,6 +16,7 @@ view Page() {
     match game.scene {
       :foyer => <button on.click={game.begin(:rehearsal)}>"Play the Dress Rehearsal"</button>
       :stage => <Stage/>
+      :seats => <Seats/>
     }
   </main>
 }

@@ -4,8 +4,9 @@ import ./controls
 import ./metronome { Metronome }
 import ./rules/performance { Performance }
 import ./rules/show { Show }
+import ./screening
 
-pub type Scene = foyer | stage
+pub type Scene = foyer | stage | seats
 
 pub var scene = Scene.foyer
 var performance = Performance(:rehearsal, 0)
@@ -27,4 +28,7 @@ task perform {
     time = await Window.next_frame()
     for _ in 0..metronome.ticks_until(time) { @performance.advance(controls.input) }
   }
+
+  screening.open(@performance)
+  @scene = :seats
 }

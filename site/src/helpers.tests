@@ -1,5 +1,5 @@
 // Steps and questions that the page tests share.
-import test_tabs { BrowserTab, css, open_tab }
+import test_tabs { BrowserTab, becomes_true, css, open_tab }
 import ./rules/vector { Vector }
 
 pub fn start(title: Str, frame_rate: Int = 20) -> BrowserTab {
@@ -20,4 +20,11 @@ pub fn transform_of(tab: BrowserTab, selector: Str, step: Str) -> List<F64> {
 pub fn place_of(tab: BrowserTab, selector: Str) -> Vector {
   numbers = transform_of(tab, selector, "translate")
   Vector { x: numbers[0], y: numbers[1] }
+}
+
+// The quickest way to the replay is to pull until the costume splits.
+pub fn tear_the_costume(tab: BrowserTab) {
+  tab.key_down("left")
+  expect becomes_true(30s, () => tab.is_visible("What the audience saw"))
+  tab.key_up("left")
 }

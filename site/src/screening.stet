@@ -1,0 +1,34 @@
+// The replay that's being watched.
+import ./metronome { Metronome }
+import ./rules/performance { Performance }
+import ./rules/replay { Replay }
+
+pub var film = Replay(Performance(:rehearsal, 0))
+pub var is_playing = false
+
+pub fn open(performance: Performance) {
+  @film = Replay(performance)
+  @is_playing = true
+}
+
+pub fn stop() { @is_playing = false }
+
+pub fn play_or_pause() {
+  if @film.is_over() { @film.seek(0) }
+  @is_playing = not @is_playing
+}
+
+pub fn seek(tick: Int) {
+  @film.seek(tick)
+  if @film.is_over() { stop() }
+}
+
+task project {
+  run while @is_playing
+
+  var metronome = Metronome(await Window.next_frame())
+  loop {
+    time = await Window.next_frame()
+    seek(@film.tick + metronome.ticks_until(time))
+  }
+}

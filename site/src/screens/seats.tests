@@ -1,0 +1,60 @@
+import test_tabs { BrowserTab, css, wait }
+import ../helpers { place_of, start, tear_the_costume, transform_of }
+import ../rules/vector { Vector }
+
+with test_tabs
+
+// Works out from the inside picture where the audience should see each half.
+fn expected_places(tab: BrowserTab) -> List<Vector> {
+  (floor, partner) = (place_of(tab, ".floor"), place_of(tab, ".partner"))
+  hind = Vector { x: -floor.x, y: floor.y }
+  front =
+    hind + Vector { x: partner.x, y: -partner.y }.turned(transform_of(tab, ".floor", "rotate")[0])
+  [front, hind].map(
+    place => Vector { x: place.x, y: 630.0 } * (1500.0 / (1500.0 + place.y)) - Vector { y: 40.0 }
+  )
+}
+
+fn shows(tab: BrowserTab, places: [Vector]) -> Bool {
+  // The pictures round to a tenth.
+  place_of(tab, ".front-half").distance_to(places[0]) < 0.25
+    and place_of(tab, ".back-half").distance_to(places[1]) < 0.25
+}
+
+test "the audience sees both halves in each place that the player was shown, in order" {
+  tab = start("Dress Rehearsal")
+  var seen = List<List<Vector>>()
+  for key in ["up", "up", "up", "right", "up", "down", "left"] {
+    tab.key_down(key)
+    wait(700ms)
+    tab.key_up(key)
+    seen.push(expected_places(tab))
+  }
+
+  tear_the_costume(tab)
+
+  tab.click("Pause the replay")
+  for i, places in seen {
+    // A wait is 42 ticks, and the picture can be up to two frames of three ticks behind the clock.
+    latest = (i + 1) * 42
+    expect 7.any_below(lag => {
+      tab.type("Place in the replay", "{latest - lag}")
+      shows(tab, places)
+    })
+  }
+}
+
+test "the replay plays by itself, pauses, stops at its end, and starts again from there" {
+  tab = start("Dress Rehearsal")
+  tear_the_costume(tab)
+  wait(2300ms)
+  tab.click("Pause the replay")
+  wait(3s)
+  expect tab.texts(css(".clock")) == ["0:02 / 0:07"]
+  tab.click("Play the replay")
+  wait(6s)
+  expect tab.texts(css(".clock")) == ["0:07 / 0:07"]
+  tab.click("Play the replay")
+  wait(1500ms)
+  expect tab.texts(css(".clock")) == ["0:01 / 0:07"]
+}
