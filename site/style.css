@@ -18,4 +18,4 @@ body { background: var(--night) }
 main { color: var(--cream); background: var(--night) }
 
 .inside { display: block; width: 100%; height: 100% }
-.theater { display: block; width: 100%; background: #7a4a28 }
+.theater { display: block; width: 100% }

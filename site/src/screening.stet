@@ -1,10 +1,13 @@
 // The replay that's being watched.
+import ./commentary
 import ./metronome { Metronome }
 import ./rules/performance { Performance }
 import ./rules/replay { Replay }
 
 pub var film = Replay(Performance(:rehearsal, 0))
 pub var is_playing = false
+
+pub live recent_event = commentary.recent_event(@film.frames, @film.tick)
 
 pub fn open(performance: Performance) {
   @film = Replay(performance)

@@ -56,7 +56,12 @@ fn nose(muzzle: Spot, gaze: F64) -> Part {
   nostrils = [-7.0, 7.0].map(
     side => ball(muzzle.moved(gaze, forward: 8.0, rightward: side, up: 5.0), 2.6, :hair)
   )
-  Part { at: muzzle, sausages: [teeth, ball(muzzle, 18.0, :muzzle)] + nostrils }
+
+  // It's sorted as if it were nearer, so that it stays in sight until he has turned well away.
+  Part {
+    at: muzzle.moved(0.0, forward: -32.0),
+    sausages: [teeth, ball(muzzle, 18.0, :muzzle)] + nostrils,
+  }
 }
 
 // An ear and a googly eye, which bulges while the seam strains.

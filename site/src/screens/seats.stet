@@ -9,7 +9,9 @@ pub view Seats() {
   <div class="seats">
     <section aria-label="The replay">
       <h1>"What the audience saw"</h1>
-      <div class="screen"><Theater now={screening.film.now()}/></div>
+      <div class="screen">
+        <Theater now={screening.film.now()} latest={screening.recent_event}/>
+      </div>
       <Transport/>
     </section>
   </div>

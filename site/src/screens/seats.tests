@@ -58,3 +58,18 @@ test "the replay plays by itself, pauses, stops at its end, and starts again fro
   wait(1500ms)
   expect tab.texts(css(".clock")) == ["0:01 / 0:07"]
 }
+
+test "the spotlight and the audience follow the replay, backward as well as forward" {
+  tab = start("Dress Rehearsal")
+  wait(4400ms)
+  tear_the_costume(tab)
+  tab.click("Pause the replay")
+
+  // He reaches the first mark after 150 ticks of opening step, and 170 cm at 1.6 cm a tick.
+  tab.type("Place in the replay", "256")
+  expect tab.count(css(".audience.clapping")) == 1
+  expect place_of(tab, ".spotlight") == Vector { x: 154.6, y: 447.1 }
+  tab.type("Place in the replay", "255")
+  expect tab.count(css(".audience.watching")) == 1
+  expect place_of(tab, ".spotlight") == Vector { x: -112.1, y: 503.1 }
+}
