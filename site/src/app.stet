@@ -1,6 +1,7 @@
 // The Back Half: a game in which the player is the rear of a pantomime horse.
 import ./controls
 import ./game
+import ./screens/foyer { Foyer }
 import ./screens/seats { Seats }
 import ./screens/stage { Stage }
 
@@ -14,7 +15,7 @@ fn press(event: KeyEvent) {
 view Page() {
   <main class="dark" on.keydown={press(event)} on.keyup={controls.release(:keyboard(event.code))}>
     match game.scene {
-      :foyer => <button on.click={game.begin(:rehearsal)}>"Play the Dress Rehearsal"</button>
+      :foyer => <Foyer/>
       :stage => <Stage/>
       :seats => <Seats/>
     }

@@ -8,8 +8,8 @@ test "he's a meter ahead, and puts his left foot forward before the floor starts
   tab = start("Dress Rehearsal")
   wait(2s)
   expect place_of(tab, ".partner") == Vector { y: -100.0 }
-  expect place_of(tab, ".left-leg .heel").y < -14.0
-  expect place_of(tab, ".right-leg .heel") == Vector { x: 17.0 }
+  expect place_of(tab, ".partner .left-leg .heel").y < -14.0
+  expect place_of(tab, ".partner .right-leg .heel") == Vector { x: 17.0 }
   expect place_of(tab, ".floor") == Vector { x: 480.0, y: 240.0 }
   expect transform_of(tab, ".floor", "rotate") == [-90.0]
 

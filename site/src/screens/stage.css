@@ -20,6 +20,7 @@
 
 header { grid-area: header; display: flex; align-items: start; justify-content: space-between }
 .gauges { grid-area: gauges; display: grid; gap: 1.25rem; align-content: start; padding-top: 2rem }
+aside { grid-area: crib; justify-self: end; padding-top: 1vh }
 
 .news { grid-area: news; display: grid; place-items: center; text-align: center }
 .news p { margin: 0 }

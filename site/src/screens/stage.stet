@@ -3,6 +3,7 @@ import ../commentary
 import ../game
 import ../inside/costume { Inside }
 import ../prompter
+import ./crib { Crib }
 import ./gauges { RoutineGauge, StrainGauge, Tally }
 
 pub view Stage() {
@@ -15,6 +16,7 @@ pub view Stage() {
       <RoutineGauge now={game.now}/>
       <StrainGauge now={game.now}/>
     </div>
+    <aside><Crib is_compact={true}/></aside>
     <div class="news">
       if game.now.seam.is_warning() {
         <p class="strain-warning" role="alert">"The seam is straining! Get back behind him!"</p>

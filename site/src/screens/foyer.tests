@@ -1,0 +1,24 @@
+import test_tabs { css, open_tab, wait }
+import ../helpers { place_of, start }
+
+with test_tabs
+
+test "each ticket opens its own show, and only the rehearsal has a prompter" {
+  (title, marks, time, prompts) = each(
+    ("Dress Rehearsal", "0 of 4", "1:20", 1),
+    ("Matinée", "0 of 5", "1:30", 0),
+    ("Gala Night", "0 of 6", "1:40", 0),
+  )
+  tab = start(title)
+  expect tab.texts(css(".tally dd")) == [marks, "10", time]
+  expect tab.count(css(".prompt")) == prompts
+}
+
+test "the foyer has a horse on the move, and a card for every step" {
+  tab = open_tab("/")
+  tab.set_frame_rate(4)
+  cards = tab.texts(css(".crib li"))
+  expect cards.size == 9 and cards[3] == "left wheel Toe points left: hold ↑ and →"
+  wait(6s)
+  expect place_of(tab, ".front-half").x > -200.0
+}
