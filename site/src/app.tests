@@ -1,4 +1,4 @@
-import test_tabs { css, wait }
+import test_tabs { BrowserTab, css, wait }
 import ./helpers { place_of, start, transform_of }
 import ./rules/vector { Vector }
 
@@ -56,4 +56,43 @@ test "the cloth goes taut, then strains, and then shows each stitch that it has 
   expect tab.count(css(".straining")) == 1 and tab.count(css(".stitch")) == 10
   wait(850ms)
   expect tab.count(css(".stitch")) == 7 and tab.count(css(".loose-thread")) == 3
+}
+
+// Holds whichever keys the prompter names, until the show is over.
+fn obey_the_prompter(tab: BrowserTab) {
+  var held = Set<Text>()
+  while tab.texts(css(".prompt")).first() is some(advice) {
+    for (word, key) in [
+      ("↑", "up"), ("↓", "down"), ("←", "left"), ("→", "right"), ("Kick", "space"),
+    ] {
+      is_wanted =
+        advice.contains(word) and (not advice.contains("Get ready") or advice.contains("early"))
+      if is_wanted and not held.has(key) {
+        tab.key_down(key)
+        held.add(key)
+      } else if not is_wanted and held.has(key) {
+        tab.key_up(key)
+        held.swap_remove(key)
+      }
+    }
+
+    wait(250ms)
+  }
+}
+
+test "a player who obeys the prompter gets roses, and the stars outlast a reload" {
+  set_time_limit(120s)
+  tab = start("Dress Rehearsal", frame_rate: 8)
+  obey_the_prompter(tab)
+  expect tab.has_text(css(".story"), "found 4 of its 4 marks")
+  expect tab.is_visible("★ Hit them all, and bow")
+    and tab.is_visible("★ Dance 3 in 4 routines in step")
+  stars = tab.texts(css(".stars"))
+
+  expect tab.count(css(".rose")) == 0
+  tab.type("Place in the replay", tab.attribute("Place in the replay", "max") else "")
+  expect tab.count(css(".rose")) == 14 and tab.is_visible("A splendid bow")
+
+  tab.reload()
+  expect tab.texts(css(".ticket:first-child .stars")) == stars
 }

@@ -37,3 +37,28 @@ pub fn as_heard(event: Event) -> Text {
     :split => "R-r-r-rip. It's suddenly very drafty."
   }
 }
+
+// What it looks like from the seats.
+pub fn as_seen(event: Event) -> Text {
+  match event {
+    :danced(routine) => "A splendid {routine.label}"
+    :fumbled(routine) => "Half a {routine.label}"
+    :talked_out_of(routine) => "Second thoughts about a {routine.label}"
+    :hit_mark(number) => "Into spotlight {number}"
+    :toppled(prop) => "Down goes the {prop.label}"
+    :bumped(edge) => "Straight into the {edge.label}"
+    :lost_stitch => "A stitch flies"
+    :split => "One horse becomes two"
+  }
+}
+
+pub data Highlight { tick: Int, event: Event }
+
+// The moments that are worth jumping to in a replay.
+pub fn highlights(frames: [Frame]) -> List<Highlight> {
+  frames.flat_map(moment => {
+    notable =
+      moment.events.filter(event => event is :hit_mark(_) | :toppled(_) | :bumped(_) | :split)
+    notable.map(event => Highlight { tick: moment.tick, event })
+  })
+}

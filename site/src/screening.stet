@@ -5,12 +5,14 @@ import ./rules/performance { Performance }
 import ./rules/replay { Replay }
 
 pub var film = Replay(Performance(:rehearsal, 0))
+pub var highlights = List<commentary.Highlight>()
 pub var is_playing = false
 
 pub live recent_event = commentary.recent_event(@film.frames, @film.tick)
 
 pub fn open(performance: Performance) {
   @film = Replay(performance)
+  @highlights = commentary.highlights(performance.frames)
   @is_playing = true
 }
 
@@ -19,6 +21,11 @@ pub fn stop() { @is_playing = false }
 pub fn play_or_pause() {
   if @film.is_over() { @film.seek(0) }
   @is_playing = not @is_playing
+}
+
+pub fn play_from(tick: Int) {
+  @film.seek(tick)
+  @is_playing = true
 }
 
 pub fn seek(tick: Int) {

@@ -6,7 +6,9 @@ import ../metronome { Metronome }
 import ../rules/performance { Performance }
 import ../rules/show { Show }
 import ../rules/understudy
+import ../scrapbook
 import ./crib { Crib }
+import ./newspaper { Stars }
 
 table billing(show: Show) -> Str {
   :rehearsal => "Start here. A prompter calls every step."
@@ -39,6 +41,7 @@ pub view Foyer() {
 view Ticket(show: Show) {
   <button class="plain ticket" aria-label="Play the {show.title}" on.click={game.begin(show)}>
     <b>{show.title}</b>
+    if scrapbook.best_stars(show) is some(stars) { <Stars count={stars}/> }
     <span class="billing">{billing(show)}</span>
   </button>
 }

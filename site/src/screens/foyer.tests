@@ -1,5 +1,5 @@
 import test_tabs { css, open_tab, wait }
-import ../helpers { place_of, start }
+import ../helpers { place_of, start, tear_the_costume }
 
 with test_tabs
 
@@ -21,4 +21,12 @@ test "the foyer has a horse on the move, and a card for every step" {
   expect cards.size == 9 and cards[3] == "left wheel Toe points left: hold ↑ and →"
   wait(6s)
   expect place_of(tab, ".front-half").x > -200.0
+}
+
+test "a bad night doesn't replace a better review" {
+  tab = start("Dress Rehearsal", frame_rate: 4)
+  tab.store(:local, "scrapbook", `{"best_stars":{"rehearsal":3}}`)
+  tear_the_costume(tab)
+  tab.click("Choose a show")
+  expect tab.texts(css(".ticket .stars")) == ["★★★☆☆"]
 }

@@ -1,9 +1,31 @@
-.seats { max-width: 100rem; margin-inline: auto; padding: clamp(0.75rem, 2vw, 1.5rem) }
+.seats {
+  display: grid;
+  grid-template-columns: minmax(0, max(30rem, (100dvh - 13rem) * 16 / 9)) 20rem;
+  gap: 1.5rem;
+  justify-content: center;
+  padding: clamp(0.75rem, 2vw, 1.5rem);
+}
 
-h1 { margin: 0 0 0.75rem; color: var(--gold); font-size: clamp(1.4rem, 2.6vw, 2rem) }
+header { display: flex; gap: 0 1rem; align-items: baseline; justify-content: space-between; margin-bottom: 0.6rem }
+h1 { margin: 0; color: var(--gold); font-size: clamp(1.4rem, 2.6vw, 2rem); white-space: nowrap }
+.caption { min-height: 1lh; margin: 0; font: italic clamp(1rem, 1.8vw, 1.4rem) / 1.3 var(--font-heading) }
 
-.screen { position: relative; border-radius: 0.5rem; overflow: hidden }
+.screen { border-radius: 0.5rem; overflow: hidden }
 
 .transport { display: flex; gap: 0.75rem; align-items: center; margin-block: 0.75rem }
 .transport input { flex: 1; min-width: 0 }
 .clock { color: var(--faded); font-variant-numeric: tabular-nums; white-space: nowrap }
+
+.highlights { display: flex; flex-wrap: wrap; gap: 0.4rem }
+.highlights button { color: var(--chalk-yellow) }
+.highlights .mishap { color: var(--chalk-pink) }
+
+aside { display: grid; gap: 1.1rem; align-content: start }
+aside button { flex: 1 }
+figure { position: relative; height: 14rem; margin: 0; border-radius: 0.5rem; overflow: hidden }
+figcaption { position: absolute; top: 0.4rem; left: 0.6rem; margin: 0; color: var(--gold); font: bold 1rem var(--font-heading) }
+
+@media (width < 56rem) {
+  .seats { grid-template-columns: minmax(0, 1fr) }
+  header { flex-direction: column }
+}

@@ -1,19 +1,54 @@
 // The screen that replays a performance from the audience's seats.
 import icons { Icon }
+import ../commentary
+import ../game
 import ../house/theater { Theater }
+import ../inside/costume { Inside }
 import ../rules/routine { ticks_per_second }
 import ../screening
 import ./gauges { clock_time }
+import ./newspaper { Newspaper }
+
+// A highlight starts this long before the moment itself.
+const lead_in = 90
 
 pub view Seats() {
+  live now = screening.film.now()
+
   <div class="seats">
     <section aria-label="The replay">
-      <h1>"What the audience saw"</h1>
-      <div class="screen">
-        <Theater now={screening.film.now()} latest={screening.recent_event}/>
-      </div>
+      <header>
+        <h1>"What the audience saw"</h1>
+        <p class="caption">
+          if screening.recent_event is some(event) { {commentary.as_seen(event)} }
+        </p>
+      </header>
+      <div class="screen"><Theater now={@now} latest={screening.recent_event}/></div>
       <Transport/>
+      <Highlights/>
     </section>
+    <aside>
+      <figure><figcaption>"What you saw"</figcaption><Inside now={@now}/></figure>
+      if game.verdict is some(review) { <Newspaper review={review}/> }
+      <div class="row">
+        <button class="primary" on.click={game.begin(@now.show)}>"Go on again"</button>
+        <button on.click={game.leave()}>"Choose a show"</button>
+      </div>
+    </aside>
+  </div>
+}
+
+view Highlights() {
+  <div class="highlights" role="group" aria-label="Highlights">
+    for i, highlight in screening.highlights key i {
+      <button
+        class="small"
+        class.mishap={highlight.event is not :hit_mark(_)}
+        on.click={screening.play_from(highlight.tick - lead_in)}
+      >
+        "{clock_time(highlight.tick / ticks_per_second)} {commentary.as_seen(highlight.event)}"
+      </button>
+    }
   </div>
 }
 

@@ -73,3 +73,38 @@ test "the spotlight and the audience follow the replay, backward as well as forw
   expect tab.count(css(".audience.watching")) == 1
   expect place_of(tab, ".spotlight") == Vector { x: -112.1, y: 503.1 }
 }
+
+// He drags the player through a trot to the first mark, and is then tugged out of the cancan.
+fn short_disaster() -> BrowserTab {
+  tab = start("Dress Rehearsal", frame_rate: 10)
+  wait(5500ms)
+  tear_the_costume(tab)
+  tab
+}
+
+test "the review reports what happened" {
+  tab = short_disaster()
+  expect tab.is_visible("A Show of Two Halves") and tab.texts(css(".stars")) == ["☆☆☆☆☆"]
+  expect tab.has_text(css(".story"), "danced 0 of 1 routine in step, and found 1 of its 4 marks")
+  expect tab.has_text(css(".story"), "counted 1 change of mind and 0 crashes")
+}
+
+test "a highlight plays from just before its moment" {
+  tab = short_disaster()
+  tab.click("Pause the replay")
+  expect tab.texts(css(".highlights button"))
+    == ["0:04 Into spotlight 1", "0:08 One horse becomes two"]
+  tab.click("0:04 Into spotlight 1")
+  expect not tab.has_text(css(".caption"), "spotlight")
+  wait(1700ms)
+  expect tab.texts(css(".caption")) == ["Into spotlight 1"]
+  expect shows(tab, expected_places(tab))
+}
+
+test "going on again starts afresh, and leads to a new replay" {
+  tab = short_disaster()
+  tab.click("Go on again")
+  expect tab.texts(css(".tally dd")) == ["0 of 4", "10", "1:20"]
+  tear_the_costume(tab)
+  expect tab.texts(css(".highlights button")) == ["0:03 One horse becomes two"]
+}

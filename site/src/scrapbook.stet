@@ -1,0 +1,18 @@
+// The best review that each show has had, which is kept in the browser.
+import json { Json }
+import storage
+import ./rules/show { Show }
+
+// The keys are the shows' names.
+data Scrapbook { best_stars: Map<Text, Int> = Map() }
+Scrapbook is Json
+
+live saved = storage.slot("scrapbook", Scrapbook {})
+
+pub fn best_stars(show: Show) -> Int? { @saved.value.best_stars.get(show.name) }
+
+pub fn paste_in(show: Show, stars: Int) {
+  @saved.change(
+    book => book.best_stars[show.name] = max(stars, book.best_stars.get(show.name) else 0)
+  )
+}
