@@ -37,13 +37,14 @@ test "with two keys down for one direction, letting go of one changes nothing" {
   expect place_of(tab, ".partner") == Vector { y: -58.0 }
 }
 
-test "the chalk star moves on once its mark is hit" {
+test "a mark that's hit stays on the floor, and the next one appears" {
   tab = start("Dress Rehearsal")
-  expect tab.texts(css(".mark")) == ["1"]
-    and place_of(tab, ".mark") == Vector { x: -130.0, y: -240.0 }
+  expect tab.texts(css(".mark.next")) == ["1"]
+    and place_of(tab, ".mark.next") == Vector { x: -130.0, y: -240.0 }
   wait(5s)
-  expect tab.texts(css(".mark")) == ["2"]
-    and place_of(tab, ".mark") == Vector { x: 200.0, y: -440.0 }
+  expect tab.texts(css(".mark.next")) == ["2"]
+    and place_of(tab, ".mark.next") == Vector { x: 200.0, y: -440.0 }
+  expect place_of(tab, ".mark.hit") == Vector { x: -130.0, y: -240.0 }
 }
 
 test "the cloth goes taut, then strains, and then shows each stitch that it has lost" {
@@ -63,7 +64,7 @@ fn obey_the_prompter(tab: BrowserTab) {
   var held = Set<Text>()
   while tab.texts(css(".prompt")).first() is some(advice) {
     for (word, key) in [
-      ("↑", "up"), ("↓", "down"), ("←", "left"), ("→", "right"), ("Kick", "space"),
+      ("↑", "up"), ("↓", "down"), ("←", "left"), ("→", "right"), ("Space", "space"),
     ] {
       is_wanted =
         advice.contains(word) and (not advice.contains("Get ready") or advice.contains("early"))

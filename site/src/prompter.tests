@@ -10,7 +10,7 @@ fn obeying(advice: Str) -> Input {
       x: named(advice, "→") - named(advice, "←"),
       y: named(advice, "↑") - named(advice, "↓"),
     },
-    is_kicking: advice.contains("Kick"),
+    is_kicking: advice.contains("Space"),
   }
 }
 

@@ -6,9 +6,10 @@
 
 .arrows { stroke: var(--chalk-yellow); stroke-opacity: 0.85 }
 
-.mark { stroke: var(--chalk-yellow); stroke-width: 2.4 }
+.mark { color: var(--chalk-yellow); stroke: currentColor; stroke-width: 2.4 }
+.mark.hit { color: #9cf0bd; opacity: 0.6 }
 .mark circle { fill: #fff3b0; fill-opacity: 0.28 }
-.mark text { fill: var(--chalk-yellow); font-size: 28px }
+.mark text { fill: currentColor; font-size: 28px }
 
 .hazard { stroke: var(--chalk-pink); stroke-opacity: 0.85 }
 .hazard text { fill: var(--chalk-pink) }

@@ -15,9 +15,13 @@ pub view Floor(now: Frame) {
   <Boards/>
   <g class="chalk">
     <EdgeWarnings/>
+    // A mark is hit almost as it comes into sight, so it stays on the floor until the next one is.
+    if now.show.marks().get(now.marks_hit - 1) is some(mark) {
+      <Mark class="hit" at={mark} number={now.marks_hit}/>
+    }
     if now.next_mark() is some(mark) {
       <path class="arrows" d={arrows(now.horse.hind, mark, now.standing_props())}/>
-      <Mark at={mark} number={now.marks_hit + 1}/>
+      <Mark class="next" at={mark} number={now.marks_hit + 1}/>
     }
     for prop in now.standing_props() { <PropWarning prop={prop}/> }
   </g>
@@ -78,13 +82,13 @@ fn arrow(place: Vector, mark: Vector) -> Text {
 expect arrow(Vector { x: 10.0, y: 50.0 }, Vector { x: 10.0, y: 400.0 })
   .starts_with("M10 -41L10 -59M")
 
-view Mark(at: Vector, number: Int) {
+view Mark(at: Vector, number: Int, ...g) {
   star = List.filled_by(
     11,
     i => Vector { y: if i % 2 == 0 { -62.0 } else { -27.0 } }.turned(F64(i) * 36.0),
   )
 
-  <g class="mark" transform="translate({point(from_above(at))})">
+  <g class="mark" ... transform="translate({point(from_above(at))})">
     <circle r={stage.mark_radius}/>
     <path d={line_through(star)}/>
     <text y="10">"{number}"</text>

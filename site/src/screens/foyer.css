@@ -5,7 +5,7 @@ header { grid-area: title; align-self: end }
 .trailer { grid-area: trailer; align-self: center; border-radius: 0.5rem; overflow: hidden }
 
 h1 { margin: 0 0 0.6rem; color: var(--gold); font-size: clamp(2.6rem, 5.4vw, 4.5rem); line-height: 1; text-shadow: 0.05em 0.05em 0 #921622 }
-h2 { margin: 0 0 0.4rem; color: var(--gold); font-size: 1.35rem }
+h2 { margin: 0 0 0.4rem; color: var(--gold); font: bold 1.45rem var(--font-heading) }
 p { margin: 0; color: var(--faded) }
 p b { color: var(--cream) }
 header p { color: var(--cream); font: italic 1.15rem / 1.35 var(--font-heading) }
@@ -25,7 +25,8 @@ header p { color: var(--cream); font: italic 1.15rem / 1.35 var(--font-heading) 
 }
 .ticket:hover, .ticket:focus-visible { translate: 0.35rem; background: #ffe29a }
 .ticket b { font: bold 1.35rem / 1.2 var(--font-heading) }
-.billing { grid-column: 1 / -1 }
+.billing { grid-area: 2 / 1 }
+.invitation { grid-area: 2 / 2; justify-self: end; color: #8c1410; font-weight: bold }
 
 .lessons { display: grid; grid-template-columns: repeat(auto-fit, minmax(15rem, 1fr)); gap: 1rem 2.5rem }
 

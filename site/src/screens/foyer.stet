@@ -43,6 +43,7 @@ view Ticket(show: Show) {
     <b>{show.title}</b>
     if scrapbook.best_stars(show) is some(stars) { <Stars count={stars}/> }
     <span class="billing">{billing(show)}</span>
+    <span class="invitation">"Play →"</span>
   </button>
 }
 
