@@ -15,7 +15,7 @@
 }
 
 body { background: var(--night) }
-main { color: var(--cream); background: var(--night) }
+main { color: var(--cream); background: var(--night); outline: none }
 
 .inside { display: block; width: 100%; height: 100% }
 .theater { display: block; width: 100% }

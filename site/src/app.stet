@@ -1,12 +1,31 @@
 // The Back Half: a game in which the player is the rear of a pantomime horse.
+import widgets/shortcuts { Command }
 import ./controls
 import ./game
 import ./screens/foyer { Foyer }
 import ./screens/seats { Seats }
 import ./screens/stage { Stage }
 
+type Action = pause
+
+const commands = [
+  Command { id: Action.pause, label: "Pause", keys: "escape" },
+  Command { id: Action.pause, label: "Pause", keys: "p" },
+]
+
+var listener = shortcuts.Listener()
+
 fn press(event: KeyEvent) {
-  if game.scene != :stage or event.ctrl or event.meta or event.alt { return }
+  match @listener.press(event, commands) {
+    some(:pause) => game.pause()
+    none => hold(event)
+  }
+}
+
+fn hold(event: KeyEvent) {
+  // A Mac doesn't report a key that's let go while Command is down.
+  if event.meta { controls.release_all() }
+  if event.ctrl or event.meta or event.alt or game.scene != :stage or game.is_paused { return }
   control = controls.control_for(event.code) else return
   event.prevent_default()
   controls.hold(:keyboard(event.code), control)
@@ -16,7 +35,7 @@ view Page() {
   <main class="dark" on.keydown={press(event)} on.keyup={controls.release(:keyboard(event.code))}>
     match game.scene {
       :foyer => <Foyer/>
-      :stage => <Stage/>
+      :stage => <Stage key={game.attempt}/>
       :seats => <Seats/>
     }
   </main>

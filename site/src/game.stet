@@ -10,7 +10,11 @@ import ./screening
 
 pub type Scene = foyer | stage | seats
 
+const curtain_time = 1s
+
 pub var scene = Scene.foyer
+pub var is_paused = false
+pub var attempt = 0
 var performance = Performance(:rehearsal, 0)
 pub var verdict: Review? = none
 
@@ -19,7 +23,9 @@ pub live recent_event = commentary.recent_event(@performance.frames, @now.tick)
 
 pub fn begin(show: Show) {
   @performance = Performance(show, Random.below(1_000_000_000))
+  @attempt += 1
   @scene = :stage
+  @is_paused = false
   controls.release_all()
   screening.stop()
 }
@@ -29,15 +35,33 @@ pub fn leave() {
   screening.stop()
 }
 
-task perform {
-  run while @scene == :stage
+pub fn pause() {
+  @is_paused = @scene == :stage
+  controls.release_all()
+}
 
+pub fn resume() { @is_paused = false }
+
+// A key that's let go in another window is never reported, and the show shouldn't go on unwatched.
+task pause_when_away {
+  loop {
+    await Window.wait_for(["blur", "visibilitychange"])
+    pause()
+  }
+}
+
+task perform {
+  run while @scene == :stage and not @is_paused
+  restart on @attempt
+
+  if @now.tick == 0 { await sleep(curtain_time) }
   var metronome = Metronome(await Window.next_frame())
   while not @performance.is_over() {
     time = await Window.next_frame()
     for _ in 0..metronome.ticks_until(time) { @performance.advance(controls.input) }
   }
 
+  await sleep(curtain_time)
   take_seats()
 }
 

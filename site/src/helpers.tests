@@ -1,11 +1,13 @@
 // Steps and questions that the page tests share.
-import test_tabs { BrowserTab, becomes_true, css, open_tab }
+import test_tabs { BrowserTab, becomes_true, css, open_tab, wait }
 import ./rules/vector { Vector }
 
+// Starts a show, and waits for the curtain to rise.
 pub fn start(title: Str, frame_rate: Int = 20) -> BrowserTab {
   tab = open_tab("/")
   tab.set_frame_rate(frame_rate)
   tab.click("Play the {title}")
+  wait(1s)
   tab
 }
 

@@ -22,6 +22,7 @@ fn shows(tab: BrowserTab, places: [Vector]) -> Bool {
 }
 
 test "the audience sees both halves in each place that the player was shown, in order" {
+  set_time_limit(120s)
   tab = start("Dress Rehearsal")
   var seen = List<List<Vector>>()
   for key in ["up", "up", "up", "right", "up", "down", "left"] {
@@ -45,7 +46,7 @@ test "the audience sees both halves in each place that the player was shown, in 
 }
 
 test "the replay plays by itself, pauses, stops at its end, and starts again from there" {
-  tab = start("Dress Rehearsal")
+  tab = start("Dress Rehearsal", frame_rate: 8)
   tear_the_costume(tab)
   wait(2300ms)
   tab.click("Pause the replay")

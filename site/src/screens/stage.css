@@ -40,3 +40,20 @@ aside { grid-area: crib; justify-self: end; padding-top: 1vh }
   text-align: center;
 }
 .prompt small { display: block; color: #8c1410; font: 0.65rem / 1.6 var(--font-sans); letter-spacing: 0.15em; text-transform: uppercase }
+
+.curtain {
+  position: absolute;
+  inset: 0;
+  border-bottom: 1rem solid var(--gold);
+  background: repeating-linear-gradient(90deg, #620c17, #b0202a 2.5rem, #620c17 5rem);
+  pointer-events: none;
+  animation: rise 0.6s ease-in both;
+}
+.curtain.falling { animation: fall 0.7s ease-out both }
+
+@keyframes rise { to { translate: 0 -100% } }
+@keyframes fall { from { translate: 0 -100% } }
+
+@media (prefers-reduced-motion: reduce) {
+  .curtain { display: none }
+}

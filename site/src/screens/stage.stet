@@ -1,16 +1,23 @@
 // The screen on which the game is played.
+import icons { Icon }
 import ../commentary
 import ../game
 import ../inside/costume { Inside }
 import ../prompter
 import ./crib { Crib }
 import ./gauges { RoutineGauge, StrainGauge, Tally }
+import ./intermission { Intermission }
 
 pub view Stage() {
   <section class="stage" aria-label="On stage">
     <div class="picture"><Inside now={game.now}/></div>
     <header>
       <Tally now={game.now}/>
+      <div class="row">
+        <button class="icon" aria-label="Pause" on.click={game.pause()}>
+          <Icon name={icons.pause}/>
+        </button>
+      </div>
     </header>
     <div class="gauges">
       <RoutineGauge now={game.now}/>
@@ -29,5 +36,7 @@ pub view Stage() {
     if game.now.show == :rehearsal {
       <p class="prompt"><small>"Prompter"</small><span>{prompter.prompt(game.now)}</span></p>
     }
+    <div class="curtain" class.falling={game.now.ending() is not none}></div>
+    if game.is_paused { <Intermission/> }
   </section>
 }

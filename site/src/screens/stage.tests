@@ -1,5 +1,5 @@
 import test_tabs { becomes_true, css, role, wait }
-import ../helpers { start }
+import ../helpers { place_of, start }
 
 with test_tabs
 
@@ -50,4 +50,49 @@ test "the warning is on the screen before a stitch goes, however slow the machin
   expect tab.texts(css(".tally dd"))[1] == "10"
   expect becomes_true(60s, () => tab.texts(css(".strain")) == ["The cloth: split"])
   expect tab.texts(css(".tally dd"))[1] == "0"
+}
+
+test "a pause stops the clock, and lets go of the keys" {
+  tab = start("Dress Rehearsal")
+  wait(200ms)
+  tab.key_down("left")
+  match each("button", "key", "away") {
+    "button" => tab.click("Pause")
+    "key" => tab.press("escape")
+    else => {
+      tab.hide()
+      tab.show()
+    }
+  }
+
+  wait(30s)
+  tab.click("On with the show")
+  wait(1500ms)
+  expect tab.texts(css(".tally dd")) == ["0 of 4", "10", "1:19"]
+  expect place_of(tab, ".partner").x == 0.0
+}
+
+test "after the Pause button has been used, Space still kicks and doesn't press it" {
+  tab = start("Gala Night")
+  wait(200ms)
+  tab.click("Pause")
+  tab.click("On with the show")
+  tab.key_down("space")
+  wait(2s)
+  expect tab.texts(css(".routine")) == ["The cancan: in step"]
+  tab.key_up("space")
+  wait(200ms)
+  expect tab.texts(css(".routine")) == ["The cancan: out of step"] and tab.count(role(:dialog)) == 0
+}
+
+test "a show can be started over, and one that's abandoned gets no review" {
+  tab = start("Matinée", frame_rate: 4)
+  wait(3s)
+  tab.press("p")
+  tab.click("Start over")
+  wait(2600ms)
+  expect tab.texts(css(".tally dd")) == ["0 of 5", "10", "1:29"]
+  tab.press("p")
+  tab.click("Choose a show")
+  expect tab.is_visible("Play the Matinée") and tab.stored(:local, "scrapbook") is none
 }
