@@ -14,8 +14,9 @@
   --chalk-pink: #ffb3cf;
 }
 
-body { background: var(--night) }
-main { color: var(--cream); background: var(--night); outline: none }
+html, body { background: var(--night) }
+main { min-height: 100dvh; color: var(--cream); background: var(--night); outline: none }
 
 .inside { display: block; width: 100%; height: 100% }
 .theater { display: block; width: 100% }
+dialog { background: #2c1219 }

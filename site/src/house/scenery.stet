@@ -24,7 +24,7 @@ pub view Backcloth() {
   <Cloud x={-270} y={150}/>
   <Cloud x={30} y={185}/>
   <path d="M-640 300Q-330 200-90 290T330 270T640 300V400H-640Z" fill="#7fb277"/>
-  <g transform="translate(50 336) scale(0.85)">
+  <g transform="translate(50 314) scale(0.85)">
     <path d="M-22 0L-13-58H13L22 0Z" fill="#e9dcc0"/>
     <path d="M-17-57L0-76L17-57ZM-5 0v-16h10v16Z" fill="#a8412c"/>
     <path d="M-32-88L32-24M32-88L-32-24" stroke="#6b4a32" stroke-width="7"/>

@@ -6,7 +6,7 @@ import ./crib { Crib }
 pub view Intermission() {
   <dialog.Dialog
     aria-label="Intermission"
-    style.width="min(64rem, 94vw)"
+    style.width="min(72rem, 94vw)"
     style.max-width="none"
     on.close={game.resume()}
   >

@@ -2,7 +2,8 @@
   display: grid;
   grid-template-columns: minmax(0, max(30rem, (100dvh - 13rem) * 16 / 9)) 20rem;
   gap: 1.5rem;
-  justify-content: center;
+  place-content: center;
+  min-height: 100dvh;
   padding: clamp(0.75rem, 2vw, 1.5rem);
 }
 

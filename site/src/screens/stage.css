@@ -20,6 +20,7 @@
 
 header { grid-area: header; display: flex; align-items: start; justify-content: space-between }
 .gauges { grid-area: gauges; display: grid; gap: 1.25rem; align-content: start; padding-top: 2rem }
+.controls { position: absolute; inset: auto 1.5rem 1rem }
 aside { grid-area: crib; justify-self: end; padding-top: 1vh }
 
 .news { grid-area: news; display: grid; place-items: center; text-align: center }
@@ -30,7 +31,7 @@ aside { grid-area: crib; justify-self: end; padding-top: 1vh }
 .prompt {
   grid-area: prompt;
   justify-self: center;
-  width: min(100%, 44rem);
+  width: min(100% - 22rem, 44rem);
   margin: 0;
   padding: 0.5rem 1rem 0.7rem;
   border-radius: 0.5rem;
@@ -53,6 +54,23 @@ aside { grid-area: crib; justify-self: end; padding-top: 1vh }
 
 @keyframes rise { to { translate: 0 -100% } }
 @keyframes fall { from { translate: 0 -100% } }
+
+@media (pointer: coarse), (height < 30rem), (width < 52rem) {
+  .stage { grid-template-columns: 14rem minmax(0, 1fr) 14rem }
+  .prompt { width: max(100% - 21rem, 14rem) }
+  aside { display: none }
+}
+
+@media (orientation: portrait) {
+  .stage {
+    grid-template: "header" "gauges" "news" 3.2rem "floor" minmax(0, 1fr) "prompt" "controls" / minmax(0, 1fr);
+    padding: 0.75rem;
+  }
+  .gauges { grid-template-columns: minmax(0, 8fr) minmax(0, 5fr); gap: 0.75rem; padding-top: 0.4rem; font-size: 0.8rem }
+  .prompt { width: 100%; min-height: 4.8rem }
+  .controls { position: static; grid-area: controls; padding-top: 0.6rem }
+  aside { display: none }
+}
 
 @media (prefers-reduced-motion: reduce) {
   .curtain { display: none }

@@ -7,6 +7,7 @@ import ../prompter
 import ./crib { Crib }
 import ./gauges { RoutineGauge, StrainGauge, Tally }
 import ./intermission { Intermission }
+import ./pad { Pad }
 
 pub view Stage() {
   <section class="stage" aria-label="On stage">
@@ -36,6 +37,7 @@ pub view Stage() {
     if game.now.show == :rehearsal {
       <p class="prompt"><small>"Prompter"</small><span>{prompter.prompt(game.now)}</span></p>
     }
+    <div class="controls"><Pad/></div>
     <div class="curtain" class.falling={game.now.ending() is not none}></div>
     if game.is_paused { <Intermission/> }
   </section>
