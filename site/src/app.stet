@@ -5,12 +5,14 @@ import ./game
 import ./screens/foyer { Foyer }
 import ./screens/seats { Seats }
 import ./screens/stage { Stage }
+import ./sound/speaker
 
-type Action = pause
+type Action = pause | mute
 
 const commands = [
   Command { id: Action.pause, label: "Pause", keys: "escape" },
   Command { id: Action.pause, label: "Pause", keys: "p" },
+  Command { id: Action.mute, label: "Sound on or off", keys: "m" },
 ]
 
 var listener = shortcuts.Listener()
@@ -18,6 +20,7 @@ var listener = shortcuts.Listener()
 fn press(event: KeyEvent) {
   match @listener.press(event, commands) {
     some(:pause) => game.pause()
+    some(:mute) => speaker.toggle()
     none => hold(event)
   }
 }

@@ -1,5 +1,5 @@
 import test_tabs { BrowserTab, css, wait }
-import ./helpers { place_of, start, transform_of }
+import ./helpers { place_of, start, tear_the_costume, transform_of }
 import ./rules/vector { Vector }
 
 with test_tabs
@@ -96,4 +96,20 @@ test "a player who obeys the prompter gets roses, and the stars outlast a reload
 
   tab.reload()
   expect tab.texts(css(".ticket:first-child .stars")) == stars
+}
+
+test "a show and its replay run with the sound on" {
+  set_time_limit(120s)
+  tab = start("Matinée", frame_rate: 4, has_sound: true)
+  tab.key_down("up")
+  wait(4s)
+  tab.key_up("up")
+  tear_the_costume(tab)
+  wait(4500ms)
+  expect tab.is_visible("A splendid trot")
+}
+
+test "clicking about at random breaks nothing" {
+  set_time_limit(120s)
+  start("Gala Night", frame_rate: 4).run_random_steps(40)
 }

@@ -7,6 +7,7 @@ import ./rules/review { Review }
 import ./rules/show { Show }
 import ./scrapbook
 import ./screening
+import ./sound/speaker
 
 pub type Scene = foyer | stage | seats
 
@@ -28,6 +29,7 @@ pub fn begin(show: Show) {
   @is_paused = false
   controls.release_all()
   screening.stop()
+  speaker.wake()
 }
 
 pub fn leave() {
@@ -58,11 +60,17 @@ task perform {
   var metronome = Metronome(await Window.next_frame())
   while not @performance.is_over() {
     time = await Window.next_frame()
-    for _ in 0..metronome.ticks_until(time) { @performance.advance(controls.input) }
+    advance(metronome.ticks_until(time))
   }
 
   await sleep(curtain_time)
   take_seats()
+}
+
+fn advance(ticks: Int) {
+  recorded = @performance.frames.size
+  for _ in 0..ticks { @performance.advance(controls.input) }
+  speaker.play(@performance.frames[recorded..], :in_costume)
 }
 
 fn take_seats() {

@@ -2,10 +2,11 @@
 import test_tabs { BrowserTab, becomes_true, css, open_tab, wait }
 import ./rules/vector { Vector }
 
-// Starts a show, and waits for the curtain to rise.
-pub fn start(title: Str, frame_rate: Int = 20) -> BrowserTab {
+// Starts a show, and waits for the curtain to rise. Sound needs a real browser, which is slower.
+pub fn start(title: Str, frame_rate: Int = 20, has_sound: Bool = false) -> BrowserTab {
   tab = open_tab("/")
   tab.set_frame_rate(frame_rate)
+  if not has_sound { tab.press("m") }
   tab.click("Play the {title}")
   wait(1s)
   tab

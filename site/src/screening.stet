@@ -3,6 +3,7 @@ import ./commentary
 import ./metronome { Metronome }
 import ./rules/performance { Performance }
 import ./rules/replay { Replay }
+import ./sound/speaker
 
 pub var film = Replay(Performance(:rehearsal, 0))
 pub var highlights = List<commentary.Highlight>()
@@ -39,6 +40,8 @@ task project {
   var metronome = Metronome(await Window.next_frame())
   loop {
     time = await Window.next_frame()
-    seek(@film.tick + metronome.ticks_until(time))
+    shown = @film.tick
+    seek(shown + metronome.ticks_until(time))
+    speaker.play(@film.frames[shown + 1..@film.tick + 1], :in_seats)
   }
 }

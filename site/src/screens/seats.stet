@@ -7,6 +7,7 @@ import ../inside/costume { Inside }
 import ../rules/routine { ticks_per_second }
 import ../screening
 import ./gauges { clock_time }
+import ./mute { MuteButton }
 import ./newspaper { Newspaper }
 
 // A highlight starts this long before the moment itself.
@@ -75,5 +76,6 @@ view Transport() {
     <span class="clock">
       "{@elapsed} / {clock_time(screening.film.last_tick() / ticks_per_second)}"
     </span>
+    <MuteButton/>
   </div>
 }

@@ -61,8 +61,8 @@ test "the replay plays by itself, pauses, stops at its end, and starts again fro
 }
 
 test "the spotlight and the audience follow the replay, backward as well as forward" {
-  tab = start("Dress Rehearsal")
-  wait(4400ms)
+  tab = start("Dress Rehearsal", frame_rate: 10)
+  wait(4500ms)
   tear_the_costume(tab)
   tab.click("Pause the replay")
 
@@ -103,6 +103,7 @@ test "a highlight plays from just before its moment" {
 }
 
 test "going on again starts afresh, and leads to a new replay" {
+  set_time_limit(120s)
   tab = short_disaster()
   tab.click("Go on again")
   expect tab.texts(css(".tally dd")) == ["0 of 4", "10", "1:20"]

@@ -7,6 +7,7 @@ import ../prompter
 import ./crib { Crib }
 import ./gauges { RoutineGauge, StrainGauge, Tally }
 import ./intermission { Intermission }
+import ./mute { MuteButton }
 import ./pad { Pad }
 
 pub view Stage() {
@@ -15,6 +16,7 @@ pub view Stage() {
     <header>
       <Tally now={game.now}/>
       <div class="row">
+        <MuteButton/>
         <button class="icon" aria-label="Pause" on.click={game.pause()}>
           <Icon name={icons.pause}/>
         </button>

@@ -96,3 +96,13 @@ test "a show can be started over, and one that's abandoned gets no review" {
   tab.click("Choose a show")
   expect tab.is_visible("Play the Matinée") and tab.stored(:local, "scrapbook") is none
 }
+
+test "M turns the sound off, and that's remembered" {
+  set_time_limit(120s)
+  tab = start("Matinée", frame_rate: 4, has_sound: true)
+  tab.press("m")
+  tab.reload()
+  tab.click("Play the Matinée")
+  tab.click("Turn the sound on")
+  expect tab.is_visible("Turn the sound off")
+}
