@@ -113,3 +113,26 @@ test "clicking about at random breaks nothing" {
   set_time_limit(120s)
   start("Gala Night", frame_rate: 4).run_random_steps(40)
 }
+
+// Reads the two numbers of a point in a path.
+fn read_point(text: Str) -> Vector {
+  numbers = text.split(' ').list().filter_map(word => word.to_float())
+  Vector { x: numbers[0], y: numbers[1] }
+}
+
+test "there are chalk arrows under his feet, and every arrow points at the next mark" {
+  tab = start("Dress Rehearsal", frame_rate: 4)
+  wait(5s)
+  path = tab.attribute(css(".arrows"), "d") else panic("there are no arrows")
+
+  // An arrow is two strokes, of which the first is its shaft.
+  shafts = path.split('M')
+    .list()[1..]
+    .chunks(2)
+    .map(strokes => strokes[0].split('L').list().map(read_point))
+  expect shafts.any(shaft => shaft[0].distance_to(Vector { x: -188.0, y: -240.0 }) < 50.0)
+  for shaft in shafts {
+    to_mark = Vector { x: 200.0, y: -440.0 } - shaft[0]
+    expect (shaft[1] - shaft[0]).unit().dot(to_mark.unit()) > 0.99
+  }
+}

@@ -1,4 +1,4 @@
-import test_tabs { BrowserTab, css, wait }
+import test_tabs { BrowserTab, becomes_true, css, wait }
 import ../helpers { place_of, start, tear_the_costume, transform_of }
 import ../rules/vector { Vector }
 
@@ -109,4 +109,18 @@ test "going on again starts afresh, and leads to a new replay" {
   expect tab.texts(css(".tally dd")) == ["0 of 4", "10", "1:20"]
   tear_the_costume(tab)
   expect tab.texts(css(".highlights button")) == ["0:03 One horse becomes two"]
+}
+
+test "a prop that's knocked over lies down from that moment in the replay" {
+  set_time_limit(120s)
+  tab = start("Dress Rehearsal", frame_rate: 4)
+  expect becomes_true(80s, () => tab.has_text(css(".news"), "clang"))
+  tear_the_costume(tab)
+
+  crash = tab.texts(css(".highlights button")).first_where(label => label.contains("milk churn"))
+  tab.click(crash else panic("the crash isn't a highlight"))
+  expect transform_of(tab, ".prop-churn", "rotate") == [0.0]
+  wait(2500ms)
+  expect transform_of(tab, ".prop-churn", "rotate") == [88.0]
+  expect transform_of(tab, ".prop-beanstalk", "rotate") == [0.0]
 }

@@ -106,3 +106,12 @@ test "M turns the sound off, and that's remembered" {
   tab.click("Turn the sound on")
   expect tab.is_visible("Turn the sound off")
 }
+
+test "the strain gauge measures the stretch that's drawn" {
+  tab = start("Dress Rehearsal", frame_rate: 10)
+  wait(3300ms)
+
+  // 49 ticks of trotting stretch the cloth by 46.99 cm. The gauge counts whole ones, out of 80.
+  expect place_of(tab, ".partner").y == -147.0
+  expect tab.attribute(css(".strain .level"), "style") == "width: 57%;"
+}
