@@ -35,6 +35,7 @@ test "with two keys down for one direction, letting go of one changes nothing" {
   tab.key_up("up")
   wait(2s)
   expect place_of(tab, ".partner") == Vector { y: -58.0 }
+  expect tab.texts(css(".strain")) == ["The cloth: bunched"]
 }
 
 test "a mark that's hit stays on the floor, and the next one appears" {

@@ -1,5 +1,6 @@
 // The figures and captions that are laid over the inside of the costume.
 import ../rules/frame { Frame }
+import ../rules/horse { step_tolerance }
 import ../rules/mind
 import ../rules/routine { ticks_per_second }
 import ../rules/seam
@@ -63,5 +64,6 @@ fn percent(strain: Int) -> Int { min(strain, fullest_strain) * 100 / fullest_str
 fn state_of_cloth(now: Frame) -> Text {
   if now.seam.is_split() { return "split" }
   if now.seam.is_warning() { return "straining" }
-  if now.horse.strain() >= mind.firm_pull { "taut" } else { "easy" }
+  if now.horse.strain() >= mind.firm_pull { return "taut" }
+  if now.horse.offset().y > step_tolerance { "bunched" } else { "easy" }
 }

@@ -7,7 +7,7 @@
   padding: clamp(0.75rem, 2vw, 1.5rem);
 }
 
-header { display: flex; gap: 0 1rem; align-items: baseline; justify-content: space-between; margin-bottom: 0.6rem }
+header { display: flex; gap: 0 1rem; align-items: center; justify-content: space-between; margin-bottom: 0.6rem }
 h1 { margin: 0; color: var(--gold); font-size: clamp(1.4rem, 2.6vw, 2rem); white-space: nowrap }
 .caption { min-height: 1lh; margin: 0; font: italic clamp(1rem, 1.8vw, 1.4rem) / 1.3 var(--font-heading) }
 
@@ -28,5 +28,5 @@ figcaption { position: absolute; top: 0.4rem; left: 0.6rem; margin: 0; color: va
 
 @media (width < 56rem) {
   .seats { grid-template-columns: minmax(0, 1fr) }
-  header { flex-direction: column }
+  header { flex-direction: column; align-items: start }
 }
