@@ -137,3 +137,11 @@ test "there are chalk arrows under his feet, and every arrow points at the next 
     expect (shaft[1] - shaft[0]).unit().dot(to_mark.unit()) > 0.99
   }
 }
+
+test "the pink lines are where the horse would be stopped, and name what would stop it" {
+  tab = start("Dress Rehearsal", frame_rate: 4)
+  for (edge, y) in [(".edge-pit", -110.0), (".edge-backcloth", -550.0)] {
+    from_center = place_of(tab, edge).turned(transform_of(tab, edge, "rotate")[0])
+    expect (place_of(tab, ".edges") + from_center).distance_to(Vector { y }) < 0.1
+  }
+}

@@ -11,3 +11,17 @@ test "no two opening steps look alike, or like standing, at any point in the bea
     )
   }
 }
+
+test "each opening step looks as the crib sheet describes it" {
+  expect telltale(:trot, 1.0).left.at.y > 20.0 and telltale(:gallop, 1.0).right.at.y < -20.0
+  expect telltale(:wheel_left, 1.0).left.turn == 90.0
+    and telltale(:wheel_right, 1.0).right.turn == -90.0
+  expect telltale(:sidestep_left, 1.0).left.at.x < -50.0
+    and telltale(:sidestep_right, 1.0).right.at.x > 50.0
+
+  (toes_in, heels_in, crossed) =
+    (telltale(:reverse_trot, 1.0), telltale(:cancan, 1.0), telltale(:bow, 1.0))
+  expect toes_in.left.turn < -30.0 and toes_in.right.turn > 30.0
+  expect heels_in.left.turn > 30.0 and heels_in.right.turn < -30.0
+  expect crossed.right.at.x < crossed.left.at.x
+}

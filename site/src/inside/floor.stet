@@ -111,7 +111,7 @@ view PropWarning(prop: Prop) {
 view EdgeWarnings() {
   (across, deep) = (stage.half_width - stage.margin, stage.depth / 2.0 - stage.margin)
 
-  <g class="hazard" transform="translate(0 {-stage.depth / 2.0})">
+  <g class="hazard edges" transform="translate(0 {-stage.depth / 2.0})">
     <EdgeWarning edge={:backcloth} degrees={0} distance={deep} half_length={across}/>
     <EdgeWarning edge={:wings} degrees={90} distance={across} half_length={deep}/>
     <EdgeWarning edge={:pit} degrees={180} distance={deep} half_length={across}/>
@@ -123,7 +123,7 @@ view EdgeWarnings() {
 view EdgeWarning(edge: Edge, degrees: Int, distance: F64, half_length: F64) {
   words = (half_length / 120.0).to_int_clamped()
 
-  <g transform="rotate({degrees}) translate(0 {-distance})">
+  <g class="edge-{edge.name}" transform="rotate({degrees}) translate(0 {-distance})">
     <path class="hatching" d="M{-half_length} -10H{half_length}"/>
     <path d="M{-half_length} -2H{half_length}"/>
     for i in -words..=words { <text x={i * 120} y="14">{edge.label}</text> }

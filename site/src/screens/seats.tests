@@ -109,6 +109,7 @@ test "going on again starts afresh, and leads to a new replay" {
   expect tab.texts(css(".tally dd")) == ["0 of 4", "10", "1:20"]
   tear_the_costume(tab)
   expect tab.texts(css(".highlights button")) == ["0:03 One horse becomes two"]
+  expect tab.has_text(css(".clock"), "/ 0:07")
 }
 
 test "a prop that's knocked over lies down from that moment in the replay" {
