@@ -105,6 +105,7 @@ test "a highlight plays from just before its moment" {
 test "going on again starts afresh, and leads to a new replay" {
   set_time_limit(120s)
   tab = short_disaster()
+  wait(1s)
   tab.click("Go on again")
   expect tab.texts(css(".tally dd")) == ["0 of 4", "10", "1:20"]
   tear_the_costume(tab)
