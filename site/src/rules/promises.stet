@@ -28,11 +28,13 @@ pub proof fn stands_still_until_committed(performance: Performance, tick: Int) {
   claim identical(frames[tick].horse.heading, frames[tick - 1].horse.heading)
 }
 
-// If he drops a routine before its end, he has just been pulled by 32 cm for a fifth of a second.
+// If he drops a routine before he has danced its two seconds, he has just been pulled by 32 cm for
+// a fifth of a second.
 pub proof fn changes_his_mind_only_under_pull(performance: Performance, tick: Int) {
   spec frames = performance.frames
 
-  require 1 <= tick < frames.size and not frames[tick - 1].mind.is_finished()
+  require 1 <= tick < frames.size
+  require frames[tick - 1].mind.age + 1 < frames[tick - 1].mind.opening_ticks + 120
   require frames[tick].mind.routine != frames[tick - 1].mind.routine or frames[tick].mind.age == 0
 
   claim tick >= 12
