@@ -27,7 +27,6 @@ pub fn pose(now: Frame) -> List<Sausage> {
     hind_leg(rump, heading, hind_feet.left, -1.0),
     hind_leg(rump, heading, hind_feet.right, 1.0),
   ]
-  middle = if now.seam.is_split() { player(rump, heading, now.tick) } else { barrel(rump, chest) }
   body = [
     tail(rump, heading, now.tick),
     haunch(rump, heading),
@@ -35,12 +34,12 @@ pub fn pose(now: Frame) -> List<Sausage> {
     head_and_neck(chest, now, bowing(now)),
   ]
 
-  // The barrel is painted first, so that it seems to join the two haunches.
   if now.seam.is_split() {
-    return in_painting_order(legs) + in_painting_order(body + [middle])
+    return in_painting_order(legs) + in_painting_order(body + [player(rump, heading, now.tick)])
   }
 
-  in_painting_order(legs) + middle.sausages + in_painting_order(body)
+  // The barrel is painted under the haunches, so that it seems to join them.
+  in_painting_order(legs) + barrel(rump, chest).sausages + in_painting_order(body)
 }
 
 fn bounce(feet: Feet) -> F64 { min(feet.left.lift + feet.right.lift, 24.0) * 0.4 }
