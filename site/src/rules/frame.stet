@@ -32,7 +32,8 @@ pub data Frame {
   show: Show,
   tick: Int = 0,
   horse: Horse,
-  // The pull that he felt as this tick began.
+  // What the player was holding, and the pull that he felt, as this tick began.
+  input: Input = Input {},
   pull: Pull = Pull {},
   mind: Mind,
   seam: Seam = Seam(),
@@ -72,17 +73,27 @@ pub fn Frame.ending(self) -> Ending? {
 pub spec fn may_follow(earlier: Frame, later: Frame) -> Bool {
   stays_put = identical(later.horse.front, earlier.horse.front)
     and identical(later.horse.heading, earlier.horse.heading)
-  mind.may_follow(earlier.mind, later.mind, later.pull)
+  felt = if earlier.seam.is_split() { Pull {} } else { earlier.horse.pull(later.input.legs) }
+  later.pull == felt
+    and mind.may_follow(earlier.mind, later.mind, later.pull)
     and seam.may_follow(earlier.seam, later.seam)
     and (later.mind.is_committed() or stays_put)
 }
 
 // The frame after this one. `idea` is the routine that comes next if this one is over.
 pub fn Frame.next(self, input: Input, idea: Routine) -> Frame {
-  claim may_follow(self, result)
+  claim may_follow(self, result) and identical(result.input, input)
 
   pull = if @seam.is_split() { Pull {} } else { @horse.pull(input.legs) }
-  var later = Frame { ..self, tick: @tick + 1, pull, mind: @mind.next(pull, idea), events: [] }
+  var later = Frame {
+    ..self,
+    tick: @tick + 1,
+    input,
+    pull,
+    mind: @mind.next(pull, idea),
+    events: [],
+  }
+
   edge = later.horse.lead(later.mind, @next_mark())
   later.horse.follow(input, @seam.is_split())
   later.seam = @seam.next(later.horse.strain())

@@ -61,3 +61,14 @@ test "time runs out on the last tick, unless there's a bow to take" {
   expect Frame { ..start, tick: 4800, marks_hit: 4 }.ending() is none
   expect Frame { ..start, tick: 5160, marks_hit: 4 }.ending() == :out_of_time
 }
+
+test "once the costume has split, no tug reaches him" {
+  left = Input { legs: Vector { x: -1.0 } }
+  var now = starting(:cancan, -400.0, 200.0)
+  while not now.seam.is_split() { now = now.next(left, :cancan) }
+
+  // Letting go makes him ready for another tug.
+  now = now.next(Input {}, :cancan)
+  expect now.horse.pull(left.legs).force >= 58
+  expect not events_from(now, left).any(event => event is :talked_out_of(_))
+}

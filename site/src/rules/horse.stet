@@ -55,12 +55,24 @@ pub fn Horse.stretch(self) -> Vector {
   Vector { x: offset.x, y: min(offset.y, 0.0) }
 }
 
-pub fn Horse.strain(self) -> Int { @stretch().length().to_int_clamped() }
+pub fn Horse.strain(self) -> Int { @stretch().length().to_int_clamped(low: 0) }
+
+// Whether a key is held that takes the back half further from its place, to one side or to the
+// rear.
+pub spec fn leans_away(offset: Vector, legs: Vector) -> Bool {
+  (legs.x < 0.0 and offset.x < 0.0)
+    or (legs.x > 0.0 and offset.x > 0.0)
+    or (legs.y < 0.0 and offset.y < 0.0)
+}
 
 // Only stretch that the player leans into is a pull. Being dragged along isn't.
 pub fn Horse.pull(self, legs: Vector) -> Pull {
+  claim 0 <= result.force <= @strain()
+  claim if result.force > 0 { leans_away(@offset(), legs) }
+
   Pull {
-    force: @stretch().dot(legs.unit()).to_int_clamped(low: 0),
+    // Rounding mustn't make a pull greater than the strain.
+    force: @stretch().dot(legs.unit()).to_int_clamped(0, @strain()),
     direction: if legs.x < 0.0 { :left } else if legs.x > 0.0 { :right } else { :back },
   }
 }

@@ -59,3 +59,28 @@ test "neither half ever leaves the boards" (routine: Routine, x: i8, y: i8) {
   expect stage.edge_at(horse.front) is none
   expect horse.hind.x.abs() < stage.half_width and 0.0 < horse.hind.y < stage.depth
 }
+
+test "a pull is the part of the stretch that lies along the held keys" {
+  // He faces the backcloth, and the player is 30 cm to the left of their place and 40 cm behind it.
+  horse = Horse { front: center, heading: 0.0, hind: Vector { x: -30.0, y: 160.0 } }
+  (x, y, force) = each(
+    (-1, 1, 0),
+    (0, 1, 0),
+    (1, 1, 0),
+    (-1, 0, 30),
+    (0, 0, 0),
+    (1, 0, 0),
+    (-1, -1, 49),
+    (0, -1, 40),
+    (1, -1, 7),
+  )
+  expect horse.strain() == 50
+  expect horse.pull(Vector { x: F64(x), y: F64(y) }).force == force
+}
+
+test "a pull is to one side if a sideways key is held, and is otherwise backward" {
+  horse = Horse(center, 0.0)
+  expect horse.pull(Vector { x: -1.0, y: -1.0 }).direction == :left
+  expect horse.pull(Vector { x: 1.0, y: -1.0 }).direction == :right
+  expect horse.pull(Vector { y: -1.0 }).direction == :back
+}

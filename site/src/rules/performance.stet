@@ -30,6 +30,7 @@ pub fn Performance.advance(edit self, input: Input) {
   // Every tick is recorded, and nothing that has been recorded ever changes.
   claim @frames.size == old @frames.size + (if old @is_over() { 0 } else { 1 })
   claim every tick in 0..old @frames.size { identical(@frames[tick], (old @frames)[tick]) }
+  claim old @is_over() or identical(@now().input, input)
 
   if @is_over() { return }
   idea = if @now().mind.is_finished() { @think() } else { @now().mind.routine }

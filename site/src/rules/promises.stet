@@ -1,6 +1,7 @@
 // The game's promises, as a player would put them. Each is proved for every tick of every
 // performance, whatever keys are held. The numbers are written out on purpose, so that changing a
 // constant elsewhere can't quietly weaken a promise.
+import ./horse { leans_away }
 import ./performance { Performance }
 
 // Whenever he's dancing a routine, he has first shown its opening step for a whole second, and has
@@ -41,6 +42,19 @@ pub proof fn changes_his_mind_only_under_pull(performance: Performance, tick: In
   claim every earlier in tick - 11..=tick { frames[earlier].pull.force >= 32 }
 
   pull_count_is_honest(performance, tick - 1)
+}
+
+// A pull needs cloth to pull on, is never more than that cloth's stretch, and needs a key that
+// takes the player further from their place. So being dragged is never a pull, and nor is catching
+// up.
+pub proof fn feels_only_a_real_pull(performance: Performance, tick: Int) {
+  spec frames = performance.frames
+
+  require 1 <= tick < frames.size and frames[tick].pull.force != 0
+
+  claim frames[tick - 1].seam.stitches > 0
+  claim 0 < frames[tick].pull.force <= frames[tick - 1].horse.strain()
+  claim leans_away(frames[tick - 1].horse.offset(), frames[tick].input.legs)
 }
 
 // No stitch goes, the last included, unless the warning has just shown for three quarters of a
