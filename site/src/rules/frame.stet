@@ -74,9 +74,11 @@ pub spec fn may_follow(earlier: Frame, later: Frame) -> Bool {
   stays_put = identical(later.horse.front, earlier.horse.front)
     and identical(later.horse.heading, earlier.horse.heading)
   felt = if earlier.seam.is_split() { Pull {} } else { earlier.horse.pull(later.input.legs) }
+  is_strained = later.horse.strain() >= seam.warning_strain and not later.seam.is_split()
   later.pull == felt
     and mind.may_follow(earlier.mind, later.mind, later.pull)
     and seam.may_follow(earlier.seam, later.seam)
+    and later.seam.is_warning() == is_strained
     and (later.mind.is_committed() or stays_put)
 }
 

@@ -1,9 +1,10 @@
 // What the front half means to do, and what it takes to talk him out of it.
 import ./routine { Direction, Routine, dance_ticks, instead_of }
+import ./seam
 
 // The centimeters of stretch that sway him during an opening step, and after he has committed.
 pub const firm_pull = 32
-pub const desperate_pull = 58
+pub const desperate_pull = seam.warning_strain
 
 // A pull has to last this long, so that a stumble isn't taken for a tug.
 pub const tug_ticks = 12

@@ -1,7 +1,7 @@
 // The game's promises, as a player would put them. Each is proved for every tick of every
 // performance, whatever keys are held. The numbers are written out on purpose, so that changing a
 // constant elsewhere can't quietly weaken a promise.
-import ./horse { leans_away }
+import ./horse { Horse, leans_away }
 import ./performance { Performance }
 
 // Whenever he's dancing a routine, he has first shown its opening step for a whole second, and has
@@ -30,7 +30,8 @@ pub proof fn stands_still_until_committed(performance: Performance, tick: Int) {
 }
 
 // If he drops a routine before he has danced its two seconds, he has just been pulled by 32 cm for
-// a fifth of a second.
+// a fifth of a second. For as much of that time as he was dancing, the pull was 58 cm, and the
+// strain warning was on.
 pub proof fn changes_his_mind_only_under_pull(performance: Performance, tick: Int) {
   spec frames = performance.frames
 
@@ -40,6 +41,11 @@ pub proof fn changes_his_mind_only_under_pull(performance: Performance, tick: In
 
   claim tick >= 12
   claim every earlier in tick - 11..=tick { frames[earlier].pull.force >= 32 }
+  claim every earlier in tick - 12..tick {
+    if frames[earlier].mind.is_committed() {
+      frames[earlier + 1].pull.force >= 58 and frames[earlier].seam.is_warning()
+    }
+  }
 
   pull_count_is_honest(performance, tick - 1)
 }
@@ -72,6 +78,41 @@ pub proof fn tears_only_after_the_warning(performance: Performance, tick: Int) {
   warning_count_is_honest(performance, tick - 1)
 }
 
+// While the costume holds, the warning is on just when the recorded positions stretch it by 58 cm.
+pub proof fn warns_just_when_stretched(performance: Performance, tick: Int) {
+  require 1 <= tick < performance.frames.size
+
+  spec now = performance.frames[tick]
+
+  require now.seam.stitches > 0 and are_within_20_meters(now.horse)
+
+  claim if stretch_squared(now.horse) >= 58.01 * 58.01 { now.seam.is_warning() }
+  claim if stretch_squared(now.horse) <= 57.99 * 57.99 { not now.seam.is_warning() }
+
+  strain_is_honest(now.horse)
+}
+
+// A stretch is measured from the player's place, a meter behind him, and bunched cloth doesn't
+// count.
+pub spec fn stretch_squared(pair: Horse) -> F64 {
+  place = pair.relative(pair.hind)
+  behind = max(-place.y - 100.0, 0.0)
+  place.x * place.x + behind * behind
+}
+
+// The whole stage is smaller than this. It has to be said because the prover can't follow a sine.
+pub spec fn are_within_20_meters(pair: Horse) -> Bool {
+  place = pair.relative(pair.hind)
+  place.x.abs() <= 2000.0 and place.y.abs() <= 2000.0
+}
+
+proof fn strain_is_honest(pair: Horse) {
+  require are_within_20_meters(pair)
+
+  claim if stretch_squared(pair) >= 58.01 * 58.01 { pair.strain() >= 58 }
+  claim if stretch_squared(pair) <= 57.99 * 57.99 { pair.strain() < 58 }
+}
+
 // Each of these shows, by induction, that a counter tells the truth about the frames before it.
 
 proof fn age_is_honest(performance: Performance, tick: Int) {
@@ -96,7 +137,9 @@ proof fn pull_count_is_honest(performance: Performance, tick: Int) {
 
   spec start = tick + 1 - frames[tick].mind.pulled_for
   claim start >= 1
-  claim every earlier in start..=tick { frames[earlier].pull.force >= 32 }
+  claim every earlier in start..=tick {
+    frames[earlier].pull.force >= (if frames[earlier - 1].mind.is_committed() { 58 } else { 32 })
+  }
 
   if tick > 0 { pull_count_is_honest(performance, tick - 1) }
 }

@@ -1,0 +1,21 @@
+// Performances that several tests share.
+import random
+import ./horse { Input }
+import ./performance { Performance }
+import ./show { Show }
+import ./understudy
+import ./vector { Vector }
+
+// A whole show, by a back half that keeps breaking off to hold any keys at all for up to 3 seconds.
+pub fn ragged_performance(show: Show, seed: Int) -> Performance {
+  var performance = Performance(show, seed), rng = random.new(seed)
+  while not performance.is_over() {
+    for _ in 0..rng.below(200) { performance.advance(understudy.input_for(performance.now())) }
+
+    legs = Vector { x: F64(rng.below(3) - 1), y: F64(rng.below(3) - 1) }
+    input = Input { legs, is_kicking: rng.chance(0.2) }
+    for _ in 0..rng.below(180) { performance.advance(input) }
+  }
+
+  performance
+}
