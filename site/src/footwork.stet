@@ -5,6 +5,7 @@ import ./rules/frame { Frame }
 import ./rules/mind { Mind }
 import ./rules/routine { Routine }
 import ./rules/vector { Vector }
+import ./telltales { looks_only_like }
 
 pub const ticks_per_beat = 30
 
@@ -19,6 +20,9 @@ pub const standing = Feet {
 }
 
 pub fn front_feet(mind: Mind) -> Feet {
+  // From an opening step's eighth tick until he commits, his feet give away that very routine.
+  claim if 7 <= mind.age < mind.opening_ticks { looks_only_like(result, mind.routine) }
+
   if not mind.is_committed() { return opening_step(mind.routine, mind.age) }
 
   (routine, ticks) = (mind.routine, mind.age - mind.opening_ticks)
@@ -41,12 +45,19 @@ pub fn hind_feet(now: Frame) -> Feet {
 // He strikes the pose at once, and then repeats it on each beat without ever quite leaving it, so
 // that it can be read at any moment.
 fn opening_step(routine: Routine, ticks: Int) -> Feet {
-  arrival = min(F64(ticks + 1) / 8.0, 1.0)
-  telltale(routine, arrival * (0.75 - 0.25 * beat_angle(ticks).cos()))
+  claim if ticks >= 7 { looks_only_like(result, routine) }
+
+  arrival = F64(min(ticks + 1, 8)) / 8.0
+  swing = 0.75 - 0.25 * beat_angle(ticks).cos()
+
+  // The swing is always in this range, but the prover can't follow a cosine.
+  telltale(routine, arrival * swing.max_ignoring_nan(0.5).min_ignoring_nan(1.0))
 }
 
 // The pose that gives a routine away. `amount` goes from 0 for standing to 1 for the full pose.
 pub fn telltale(routine: Routine, amount: F64) -> Feet {
+  claim if 0.5 <= amount <= 1.0 { looks_only_like(result, routine) }
+
   Feet { left, right } = standing
   match routine {
     :trot => Feet { left: left.moved(amount, y: 30.0, lift: 5.0), right }

@@ -1,5 +1,6 @@
 // Steps and questions that the page tests share.
 import test_tabs { BrowserTab, becomes_true, css, open_tab, wait }
+import ./footwork { Feet, Foot }
 import ./rules/vector { Vector }
 
 // Starts a show, and waits for the curtain to rise. Sound needs a real browser, which is slower.
@@ -23,6 +24,17 @@ pub fn transform_of(tab: BrowserTab, selector: Str, step: Str) -> List<F64> {
 pub fn place_of(tab: BrowserTab, selector: Str) -> Vector {
   numbers = transform_of(tab, selector, "translate")
   Vector { x: numbers[0], y: numbers[1] }
+}
+
+// Reads a pair of his shoes back from where their heels are drawn.
+pub fn feet_in(tab: BrowserTab, selector: Str) -> Feet {
+  [left, right] = ["left", "right"].map(side => {
+    heel = "{selector} .{side}-leg .heel"
+    place = place_of(tab, heel)
+    Foot { at: Vector { x: place.x, y: -place.y }, turn: -transform_of(tab, heel, "rotate")[0] }
+  }) else panic("he has two feet")
+
+  Feet { left, right }
 }
 
 // The quickest way to the replay is to pull until the costume splits.

@@ -1,5 +1,7 @@
 import test_tabs { css, open_tab, wait }
-import ../helpers { place_of, start, tear_the_costume }
+import ../helpers { feet_in, place_of, start, tear_the_costume }
+import ../rules/routine { Routine }
+import ../telltales { looks_like }
 
 with test_tabs
 
@@ -21,6 +23,16 @@ test "the foyer has a horse on the move, and a card for every step" {
   expect cards.size == 9 and cards[3] == "left wheel Toe points left: hold ↑ and →"
   wait(6s)
   expect place_of(tab, ".front-half").x > -200.0
+}
+
+test "each card of the crib sheet draws the step that it names" {
+  tab = open_tab("/")
+  for i, routine in Routine.all {
+    card = ".crib li:nth-child({i + 1})"
+    feet = feet_in(tab, card)
+    expect tab.texts(css("{card} b")) == [routine.label]
+    expect Routine.all.filter(other => looks_like(feet, other)) == [routine]
+  }
 }
 
 test "a bad night doesn't replace a better review" {

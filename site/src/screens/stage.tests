@@ -1,5 +1,8 @@
 import test_tabs { becomes_true, css, role, wait }
-import ../helpers { place_of, start }
+import ../footwork { Feet }
+import ../helpers { feet_in, place_of, start }
+import ../rules/routine { Routine }
+import ../telltales { looks_like }
 
 with test_tabs
 
@@ -40,6 +43,35 @@ test "a nudge leaves his mind alone, and a firm tug changes it" {
   expect tab.texts(css(".routine")) == ["Opening step: watch his feet"]
   wait(500ms)
   expect tab.has_text(css(".routine"), "The right wheel")
+}
+
+test "in every show, his shoes are seen to give a routine away for a second before he dances it" {
+  (title, first) = each(
+    ("Dress Rehearsal", Routine.trot),
+    ("Matinée", Routine.trot),
+    ("Gala Night", Routine.cancan),
+  )
+  (tug, routine) = each(
+    ("up", first),
+    ("left", Routine.wheel_left),
+    ("right", Routine.wheel_right),
+    ("down", Routine.reverse_trot),
+  )
+  tab = start(title, frame_rate: 10)
+  tab.key_down(tug)
+
+  var seen = List<Feet>()
+  while tab.has_text(css(".routine"), "Opening step") and seen.size < 40 {
+    seen.push(feet_in(tab, ".partner"))
+    wait(100ms)
+    if seen.size == 8 { tab.key_up(tug) }
+  }
+
+  expect tab.has_text(css(".routine"), "The {routine.label}:")
+  expect seen.size >= 10
+  for feet in seen[seen.size - 10..] {
+    expect Routine.all.filter(other => looks_like(feet, other)) == [routine]
+  }
 }
 
 test "the warning is on the screen before a stitch goes, however slow the machine" {
