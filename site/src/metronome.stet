@@ -1,11 +1,13 @@
 // Turns the browser's frames, which come at any rate, into the game's steady ticks.
+import ./rules/mind
 import ./rules/routine { ticks_per_second }
 import ./rules/seam
 
-// After a stall the game slows down, so that the strain warning can't come and go between two
-// draws.
+// After a stall the game slows down, so that neither the strain warning nor an opening step can
+// come and go between two draws.
 const most_ticks_per_frame = 15
 claim most_ticks_per_frame * 2 < seam.grace_ticks
+claim most_ticks_per_frame * 3 < mind.shortest_opening
 
 // Starting half a tick ahead keeps a 60 Hz screen's jitter from giving two ticks and then none.
 pub type Metronome { milliseconds: F64, owed: F64 = 0.5 }

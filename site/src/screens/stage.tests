@@ -46,6 +46,7 @@ test "a nudge leaves his mind alone, and a firm tug changes it" {
 }
 
 test "in every show, his shoes are seen to give a routine away for a second before he dances it" {
+  set_time_limit(120s)
   (title, first) = each(
     ("Dress Rehearsal", Routine.trot),
     ("Matinée", Routine.trot),
@@ -75,13 +76,70 @@ test "in every show, his shoes are seen to give a routine away for a second befo
 }
 
 test "the warning is on the screen before a stitch goes, however slow the machine" {
-  tab = start("Dress Rehearsal", frame_rate: each(1, 30))
+  set_time_limit(120s)
+  tab = start(each("Dress Rehearsal", "Matinée", "Gala Night"), frame_rate: each(1, 30))
   expect not tab.is_visible(role(:alert))
   tab.key_down("left")
   expect becomes_true(10s, () => tab.is_visible(role(:alert)))
   expect tab.texts(css(".tally dd"))[1] == "10"
   expect becomes_true(60s, () => tab.texts(css(".strain")) == ["The cloth: split"])
   expect tab.texts(css(".tally dd"))[1] == "0"
+}
+
+test "in every show, the banner is up just while the cloth is drawn stretched, time after time" {
+  set_time_limit(120s)
+  tab = start(each("Dress Rehearsal", "Matinée", "Gala Night"), frame_rate: 10)
+  var warnings = 0, frames_warned = 0, stitches = "10"
+  for _ in 0..150 {
+    // The player pulls until a stitch or two have gone, and then comes back for a moment.
+    key = if frames_warned >= 10 { "right" } else { "left" }
+    tab.key_down(key)
+    wait(100ms)
+    tab.key_up(key)
+
+    // A frame is 6 ticks, so the 45 before a stitch goes are seen in at least 7.
+    remaining = tab.texts(css(".tally dd"))[1]
+    expect remaining == stitches or frames_warned >= 7
+    stitches = remaining
+    if stitches == "0" or warnings == 3 { break }
+
+    partner = place_of(tab, ".partner")
+    stretch = partner.x.hypot(min(partner.y + 100.0, 0.0))
+    is_warned = tab.texts(role(:alert)) == ["The seam is straining! Get back behind him!"]
+    expect stretch.is_near(58.0, 0.1) or is_warned == (stretch > 58.0)
+    frames_warned = if is_warned { frames_warned + 1 } else { 0 }
+    if frames_warned == 1 { warnings += 1 }
+  }
+
+  expect stitches != "10" and warnings >= 2
+}
+
+test "the banner is inside the window, with nothing over it, on a screen of any shape" {
+  set_time_limit(120s)
+  tab = start("Gala Night", frame_rate: 4)
+  tab.key_down("left")
+  expect becomes_true(10s, () => tab.is_visible(role(:alert)))
+  for (width, height) in [(1280, 800), (360, 640), (740, 360)] {
+    tab.resize(width, height)
+    banner = tab.bounding_box(role(:alert))
+    expect banner.x >= 0.0 and banner.x + banner.width <= F64(width)
+    expect banner.y >= 0.0 and banner.y + banner.height <= F64(height)
+
+    // This fails if something else is at that point.
+    tab.point_at(role(:alert), banner.width / 2.0, banner.height / 2.0)
+  }
+}
+
+test "an opening step is seen before its dance, however slow the machine" {
+  tab = start("Gala Night", frame_rate: 1)
+  var sightings = 0
+  for _ in 0..10 {
+    wait(1s)
+    if tab.has_text(css(".routine"), "The cancan") { break }
+    if looks_like(feet_in(tab, ".partner"), :cancan) { sightings += 1 }
+  }
+
+  expect tab.has_text(css(".routine"), "The cancan") and sightings >= 3
 }
 
 test "a pause stops the clock, and lets go of the keys" {
