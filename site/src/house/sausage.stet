@@ -42,6 +42,12 @@ pub fn Sausage.outline(self) -> Text {
   "M{half_circle(start, across * first)}L{half_circle(end, across * -second)}Z"
 }
 
+test "a sausage is drawn between the places where its ends are seen, and shrinks with distance" {
+  (near, far) = (Spot { floor: Vector { x: 75.0 } }, Spot { floor: Vector { x: 100.0, y: 500.0 } })
+  expect Sausage(near, 10.0, far, 20.0, :hide).outline()
+    == "M85 590A1 1 0 0 1 65 590L60 432.5A1 1 0 0 1 90 432.5Z"
+}
+
 // SVG enlarges a radius that's too small, so a radius of 1 gives an exact half circle.
 fn half_circle(center: Vector, reach: Vector) -> Text {
   "{point(center + reach)}A1 1 0 0 1 {point(center - reach)}"

@@ -45,13 +45,15 @@ view Shadow(at: Vector, ...ellipse) {
 view PantomimeHorse(now: Frame) {
   live shapes = anatomy.pose(now).map(sausage => (sausage.outline(), sausage.paint))
 
-  <path
-    d={@shapes.map(shape => shape.0).join("")}
-    fill="#2c1219"
-    stroke="#2c1219"
-    stroke-width="4"
-  />
-  for i, shape in @shapes key i { <path d={shape.0} fill={shape.1.color}/> }
+  <g class="horse">
+    <path
+      d={@shapes.map(shape => shape.0).join("")}
+      fill="#2c1219"
+      stroke="#2c1219"
+      stroke-width="4"
+    />
+    for i, shape in @shapes key i { <path d={shape.0} fill={shape.1.color}/> }
+  </g>
 }
 
 view Wings() {

@@ -1,5 +1,9 @@
 import test_tabs { BrowserTab, becomes_true, css, wait }
-import ../helpers { place_of, start, tear_the_costume, transform_of }
+import ../footwork
+import ../helpers { feet_in, place_of, start, tear_the_costume, transform_of }
+import ../house/anatomy
+import ../rules/horse { Input }
+import ../rules/performance { Performance }
 import ../rules/vector { Vector }
 
 with test_tabs
@@ -42,6 +46,36 @@ test "the audience sees both halves in each place that the player was shown, in 
       tab.type("Place in the replay", "{latest - lag}")
       shows(tab, places)
     })
+  }
+}
+
+test "both of the replay's pictures draw the very frame that's asked for" {
+  set_time_limit(120s)
+
+  // With one key held throughout, the rehearsal is over before he has had a random idea.
+  var expected = Performance(:rehearsal, 0)
+  while not expected.is_over() { expected.advance(Input { legs: Vector { x: -1.0 } }) }
+  tab = start("Dress Rehearsal", frame_rate: 4)
+  tear_the_costume(tab)
+  tab.click("Pause the replay")
+  expect tab.attribute("Place in the replay", "max") == "{expected.frames.size - 1}"
+
+  // He's tugged out of a trot, wheels left as the costume splits, and goes on to a cancan.
+  for tick in [20, 0, 100, 101, 200, 270, 199, 340, expected.frames.size - 1] {
+    now = expected.frames[tick]
+    tab.type("Place in the replay", "{tick}")
+    outlines = anatomy.pose(now).map(shape => shape.outline())
+    expect tab.count(css(".horse path")) == outlines.size + 1
+    expect tab.attribute(css(".horse path:first-child"), "d") == outlines.join("")
+    for i in 0..outlines.size by 9 {
+      expect tab.attribute(css(".horse path:nth-child({i + 2})"), "d") == outlines[i]
+    }
+
+    expect shows(tab, expected_places(tab))
+    expect transform_of(tab, ".floor", "rotate") == [now.horse.heading]
+    (drawn, feet) = (feet_in(tab, ".partner"), footwork.front_feet(now.mind))
+    expect drawn.left.at.x.is_near(feet.left.at.x, 0.1)
+    expect drawn.left.turn.is_near(feet.left.turn, 0.1)
   }
 }
 
