@@ -1,10 +1,11 @@
 // The shape of the opening at the bottom of the costume, through which the floor is seen. Points
 // are in the picture, where the player is at the origin and the partner is above.
 import math { pi }
-import ../drawing { between, from_above }
+import ../drawing { between }
 import ../rules/horse { Horse }
 import ../rules/seam
 import ../rules/vector { Vector }
+import ./framing { partner_place }
 
 // Each end of the opening has this many pleats, and so does each side.
 pub const pleats_per_part = 12
@@ -22,7 +23,7 @@ pub fn Pleat.at(self, share: F64) -> Vector { between(@hem, @anchor, share) }
 // The pleats go clockwise: up the left side, round the partner, down the right and round the
 // player.
 pub fn Hem.new(horse: Horse, tick: Int) -> Hem {
-  partner = from_above(horse.relative(horse.hind) * -1.0)
+  partner = partner_place(horse)
   tension = horse.stretch().length() / F64(seam.warning_strain)
   bunching = max(horse.offset().y, 0.0)
 

@@ -142,6 +142,18 @@ test "an opening step is seen before its dance, however slow the machine" {
   expect tab.has_text(css(".routine"), "The cancan") and sightings >= 3
 }
 
+test "after a tug at the end of a gallop, the picture has room for his longest opening step" {
+  tab = start("Gala Night", frame_rate: 10)
+  wait(6s)
+  tab.key_down("down")
+  expect becomes_true(1s, () => tab.has_text(css(".routine"), "Opening step"))
+
+  partner = place_of(tab, ".partner")
+  expect partner.y < -200.0
+  expect tab.attribute(css(".inside"), "viewBox") == "-125 -222 250 300"
+  expect (place_of(tab, ".leaning") + partner).y - 70.0 >= -222.0
+}
+
 test "a pause stops the clock, and lets go of the keys" {
   tab = start("Dress Rehearsal")
   wait(200ms)
