@@ -13,6 +13,9 @@ pub const pleats_per_part = 12
 const hind_radius = Vector { x: 74.0, y: 44.0 }
 const front_radius = Vector { x: 90.0, y: 84.0 }
 
+// The hem comes no nearer to him than this, or it would hide part of an opening step.
+const footroom = 76.0
+
 // A pleat runs from the hem out to a point that's fixed to the player. `tension` is 1 at the
 // warning.
 pub data Pleat { hem: Vector, anchor: Vector }
@@ -35,7 +38,7 @@ pub fn Hem.new(horse: Horse, tick: Int) -> Hem {
     outward = Vector { x: -1.0 }.turned(F64(i) * 90.0 / F64(pleats_per_part) - 45.0)
     flutter = (F64(i) * pi * 0.75 + F64(tick) * 0.05).sin() * ripple
     Pleat {
-      hem: outline(i, partner, waist) + outward * flutter,
+      hem: clear_of(partner, outline(i, partner, waist) + outward * flutter),
       anchor: Vector { y: -55.0 } + outward * 520.0,
     }
   })
@@ -53,6 +56,11 @@ fn outline(index: Int, partner: Vector, waist: F64) -> Vector {
     2 => between(partner + front, hind, share) + Vector { x: waist * sine }
     else => Vector { x: hind_radius.x * cosine, y: hind_radius.y * sine }
   }
+}
+
+fn clear_of(partner: Vector, place: Vector) -> Vector {
+  away = place - partner
+  if away.length() < footroom { partner + away.unit() * footroom } else { place }
 }
 
 // The pleats halfway along each side, which is where the seam runs.

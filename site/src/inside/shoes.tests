@@ -7,6 +7,7 @@ import ../rules/mind { Mind, Pull }
 import ../rules/routine { Routine }
 import ../rules/show { Show }
 import ./framing { lean, partner_place }
+import ./hem { Hem }
 
 // Points round the edge of a shoe, each with the height that it's drawn at.
 const shoe_edge = [
@@ -30,6 +31,32 @@ fn are_shoes_in_picture(now: Frame) -> Bool {
   })
 }
 
+// The hem is drawn as a smooth curve near its pleats, with a line that's 4.5 wide.
+fn are_shoes_clear_of_cloth(now: Frame) -> Bool {
+  corners = Hem(now.horse, now.tick).pleats.map(pleat => pleat.hem)
+  var curve = List<Vector>()
+  for i, corner in corners {
+    (next, after) = (corners[(i + 1) % corners.size], corners[(i + 2) % corners.size])
+    curve.extend([between(corner, next, 0.5), (corner + next * 6.0 + after) / 8.0])
+  }
+
+  edges_of_shoes(now).all(edge => is_well_inside(edge, curve, 2.25))
+}
+
+fn is_well_inside(place: Vector, polygon: [Vector], margin: F64) -> Bool {
+  var crossings = 0
+  for i, from in polygon {
+    side = polygon[(i + 1) % polygon.size] - from
+    nearest = from + side * ((place - from).dot(side) / side.dot(side)).clamp(0.0, 1.0)
+    if not (nearest.distance_to(place) >= margin) { return false }
+
+    is_level = (from.y > place.y) != (from.y + side.y > place.y)
+    if is_level and from.x + side.x * (place.y - from.y) / side.y > place.x { crossings += 1 }
+  }
+
+  crossings % 2 == 1
+}
+
 // The player is this far to his right and behind him, and he's this far into an opening step.
 fn stretched(aside: Int, behind: Int, routine: Routine, age: Int) -> Frame {
   var mind = Mind(routine, 75)
@@ -49,7 +76,7 @@ test "his shoes stay in sight through every opening step, however the cloth is s
   for aside in -160..=160 by 20 {
     for behind in 58..=298 by 20 {
       now = stretched(aside, behind, routine, age)
-      expect are_shoes_in_picture(now)
+      expect are_shoes_in_picture(now) and are_shoes_clear_of_cloth(now)
     }
   }
 }
@@ -57,7 +84,7 @@ test "his shoes stay in sight through every opening step, however the cloth is s
 fn expect_shoes_in_sight(show: Show, seed: Int) {
   for now in ragged_performance(show, seed).frames {
     if now.tick % 5 != 0 or now.mind.is_committed() or now.seam.is_split() { continue }
-    expect are_shoes_in_picture(now)
+    expect are_shoes_in_picture(now) and are_shoes_clear_of_cloth(now)
   }
 }
 
@@ -65,9 +92,7 @@ test "his shoes stay in sight through the opening steps of a ragged show" (show:
   expect_shoes_in_sight(show, seed)
 }
 
-test "his shoes stay in sight in a gala that once carried them out of the picture" {
-  expect_shoes_in_sight(:gala, 91)
-}
+test "his shoes stay in sight in a gala that once hid them" { expect_shoes_in_sight(:gala, 91) }
 
 test "the picture is still while the cloth is easy, and doesn't chase him after a split" {
   expect lean(stretched(0, 100, :trot, 0)) == Vector {}

@@ -142,7 +142,7 @@ test "an opening step is seen before its dance, however slow the machine" {
   expect tab.has_text(css(".routine"), "The cancan") and sightings >= 3
 }
 
-test "after a tug at the end of a gallop, the picture has room for his longest opening step" {
+test "after a tug at the end of a gallop, picture and cloth have room for any opening step" {
   tab = start("Gala Night", frame_rate: 10)
   wait(6s)
   tab.key_down("down")
@@ -152,6 +152,11 @@ test "after a tug at the end of a gallop, the picture has room for his longest o
   expect partner.y < -200.0
   expect tab.attribute(css(".inside"), "viewBox") == "-125 -222 250 300"
   expect (place_of(tab, ".leaning") + partner).y - 70.0 >= -222.0
+
+  // Each Q in the hem's path begins with one of its pleats.
+  hem = tab.attribute(css(".hem"), "d") else panic("there's no hem")
+  heights = hem.split('Q').list()[1..].filter_map(curve => curve.words().list()[1].to_float())
+  expect heights.any(y => y < partner.y - 75.0)
 }
 
 test "a pause stops the clock, and lets go of the keys" {
