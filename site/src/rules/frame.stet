@@ -60,6 +60,8 @@ pub fn Frame.standing_props(self) -> List<Prop> {
 // Why the show ends with this frame, if it does. The band plays on for a horse that has earned its
 // bow.
 pub fn Frame.ending(self) -> Ending? {
+  claim if result == :split { @seam.stitches == 0 }
+
   if @seam.is_split() {
     return if @split_for >= curtain_delay { :split } else { none }
   }
@@ -75,7 +77,9 @@ pub spec fn may_follow(earlier: Frame, later: Frame) -> Bool {
     and identical(later.horse.heading, earlier.horse.heading)
   felt = if earlier.seam.is_split() { Pull {} } else { earlier.horse.pull(later.input.legs) }
   is_strained = later.horse.strain() >= seam.warning_strain and not later.seam.is_split()
-  later.pull == felt
+  later.tick == earlier.tick + 1
+    and later.show == earlier.show
+    and later.pull == felt
     and mind.may_follow(earlier.mind, later.mind, later.pull)
     and seam.may_follow(earlier.seam, later.seam)
     and later.seam.is_warning() == is_strained

@@ -10,9 +10,14 @@ import ./seam { Seam }
 import ./show { Show, entrance, entrance_heading }
 
 pub type Performance { pub readonly frames: List<Frame>, overture: List<Routine>, rng: random.Rng }
-  claim @frames.size >= 1
+  claim @frames.size >= 1 and @frames[0].tick == 0
   claim @frames[0].mind.age == 0 and @frames[0].mind.pulled_for == 0 and @frames[0].seam == Seam()
   claim every tick in 1..@frames.size { frame.may_follow(@frames[tick - 1], @frames[tick]) }
+  // Nothing that has been recorded ever changes.
+  claim every method {
+    @frames.size >= old @frames.size
+      and every tick in 0..old @frames.size { identical(@frames[tick], (old @frames)[tick]) }
+  }
 
 pub fn Performance.new(show: Show, seed: Int) -> Performance {
   var overture = show.overture()
@@ -21,15 +26,19 @@ pub fn Performance.new(show: Show, seed: Int) -> Performance {
   Performance { frames: [first], overture, rng: random.new(seed) }
 }
 
-pub fn Performance.now(self) -> read Frame { @frames[@frames.size - 1] }
+// What the player is shown is the frame that was last recorded.
+pub fn Performance.now(self) -> read Frame {
+  claim identical(result, @frames[@frames.size - 1])
+
+  @frames[@frames.size - 1]
+}
 
 pub fn Performance.is_over(self) -> Bool { @now().ending() is not none }
 
 // Plays one tick, unless the show is over.
 pub fn Performance.advance(edit self, input: Input) {
-  // Every tick is recorded, and nothing that has been recorded ever changes.
+  // Every tick is recorded, with the keys that were held.
   claim @frames.size == old @frames.size + (if old @is_over() { 0 } else { 1 })
-  claim every tick in 0..old @frames.size { identical(@frames[tick], (old @frames)[tick]) }
   claim old @is_over() or identical(@now().input, input)
 
   if @is_over() { return }

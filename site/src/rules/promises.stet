@@ -113,6 +113,18 @@ proof fn strain_is_honest(pair: Horse) {
   claim if stretch_squared(pair) <= 57.99 * 57.99 { pair.strain() < 58 }
 }
 
+// A recording is of one show, and skips and repeats no tick, so a time in a replay is the time at
+// which that frame was played.
+pub proof fn records_each_tick_in_its_place(performance: Performance, tick: Int) {
+  spec frames = performance.frames
+
+  require 0 <= tick < frames.size
+
+  claim frames[tick].tick == tick and frames[tick].show == frames[0].show
+
+  if tick > 0 { records_each_tick_in_its_place(performance, tick - 1) }
+}
+
 // Each of these shows, by induction, that a counter tells the truth about the frames before it.
 
 proof fn age_is_honest(performance: Performance, tick: Int) {
