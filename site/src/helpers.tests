@@ -26,15 +26,18 @@ pub fn place_of(tab: BrowserTab, selector: Str) -> Vector {
   Vector { x: numbers[0], y: numbers[1] }
 }
 
-// Reads a pair of his shoes back from where their heels are drawn.
+// Reads a pair of his shoes back from the picture.
 pub fn feet_in(tab: BrowserTab, selector: Str) -> Feet {
-  [left, right] = ["left", "right"].map(side => {
-    heel = "{selector} .{side}-leg .heel"
-    place = place_of(tab, heel)
-    Foot { at: Vector { x: place.x, y: -place.y }, turn: -transform_of(tab, heel, "rotate")[0] }
-  }) else panic("he has two feet")
+  Feet { left: foot_in(tab, "{selector} .left-leg"), right: foot_in(tab, "{selector} .right-leg") }
+}
 
-  Feet { left, right }
+// The top of a shoe is what the player mostly sees, and it's drawn 10 above the floor.
+fn foot_in(tab: BrowserTab, leg: Str) -> Foot {
+  place = place_of(tab, "{leg} .upper")
+  Foot {
+    at: Vector { x: place.x, y: -place.y - 10.0 },
+    turn: -transform_of(tab, "{leg} .upper", "rotate")[0],
+  }
 }
 
 // The quickest way to the replay is to pull until the costume splits.

@@ -27,11 +27,15 @@ fn points_along(shape: Sausage, heading: F64) -> Bool {
   (shape.to.floor - shape.from.floor).unit().distance_to(Vector { y: 1.0 }.turned(heading)) < 0.001
 }
 
-test "the neck points the way that he was recorded as facing, and the tail the other way" {
+test "the head points the way that he was recorded as facing, and the tail the other way" {
   for now in assorted_frames() {
     shapes = pose(now)
     neck = shapes.first_where(shape => shape.from_radius == 23.0) else panic("it has no neck")
     expect points_along(neck, now.horse.heading)
+
+    // He may glance a little to one side.
+    muzzle = shapes.first_where(shape => shape.paint == :muzzle) else panic("it has no muzzle")
+    expect now.horse.relative(muzzle.from.floor).bearing().abs() < 15.0
 
     tail_root = now.horse.hind - Vector { y: 32.0 }.turned(now.horse.heading)
     expect shapes.any(

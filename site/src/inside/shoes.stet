@@ -44,7 +44,7 @@ view Leg(foot: Foot, hip_x: F64, ...g) {
     <path d={heel} transform={placed(foot, 2.5)} fill="#ee3b2a"/>
     <path d={sole} transform={placed(foot, 6.0)} fill="#e3c58f"/>
     <path d={sole} transform={placed(foot, 7.5)} fill="#14161f"/>
-    <g transform={placed(foot, 10.0)}>
+    <g class="upper" transform={placed(foot, 10.0)}>
       <path d={sole} fill="#2c3148"/>
       <path d={toe_cap} fill="#f8efdc"/>
       <circle cy="6" r="5.8" fill="#0c0d13"/>
@@ -62,15 +62,15 @@ view Leg(foot: Foot, hip_x: F64, ...g) {
 }
 
 pub view HindLegs(feet: Feet) {
-  <Hoof foot={feet.left} hip_x={-24.0}/>
+  <Hoof foot={feet.left} hip_x={-24.0} class="left-hoof"/>
   <Hoof foot={feet.right} hip_x={24.0}/>
 }
 
-view Hoof(foot: Foot, hip_x: F64) {
+view Hoof(foot: Foot, hip_x: F64, ...g) {
   leg = line_through([raised(foot, -9.0), Vector { x: hip_x, y: 130.0 }])
 
   <circle transform="translate({point(from_above(foot.at))})" r="15" fill="#1d0d04" opacity="0.35"/>
-  <g transform={placed(foot, 0.0)}>
+  <g ... transform={placed(foot, 0.0)}>
     <path d="M-12 8C-17-20 17-20 12 8Z" fill="#3a2418" stroke="#c9a64e" stroke-width="1.5"/>
     <path
       d="M-7-5Q-4-10 1-10"

@@ -62,13 +62,15 @@ test "time runs out on the last tick, unless there's a bow to take" {
   expect Frame { ..start, tick: 5160, marks_hit: 4 }.ending() == :out_of_time
 }
 
-test "once the costume has split, no tug reaches him" {
+test "once the costume has split, no tug reaches him, and no cloth draws the player back" {
   left = Input { legs: Vector { x: -1.0 } }
-  var now = starting(:cancan, -400.0, 200.0)
-  while not now.seam.is_split() { now = now.next(left, :cancan) }
+  var whole = starting(:cancan, -400.0, 200.0)
+  whole.horse.hind.y += 70.0
+  var torn = copy whole
+  while not torn.seam.is_split() { torn.seam = torn.seam.next(70) }
 
-  // Letting go makes him ready for another tug.
-  now = now.next(Input {}, :cancan)
-  expect now.horse.pull(left.legs).force >= 58
-  expect not events_from(now, left).any(event => event is :talked_out_of(_))
+  expect events_from(whole, left, ticks: 12) == [:talked_out_of(:cancan)]
+  expect events_from(torn, left, ticks: 100) == []
+  expect whole.next(Input {}, :cancan).horse.hind.y < 269.0
+  expect torn.next(Input {}, :cancan).horse.hind.y.is_near(270.0, 0.001)
 }

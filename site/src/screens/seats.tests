@@ -76,6 +76,7 @@ test "both of the replay's pictures draw the very frame that's asked for" {
     (drawn, feet) = (feet_in(tab, ".partner"), footwork.front_feet(now.mind))
     expect drawn.left.at.x.is_near(feet.left.at.x, 0.1)
     expect drawn.left.turn.is_near(feet.left.turn, 0.1)
+    expect place_of(tab, ".left-hoof").x.is_near(footwork.hind_feet(now).left.at.x, 0.1)
   }
 }
 

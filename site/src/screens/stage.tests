@@ -159,6 +159,30 @@ test "after a tug at the end of a gallop, picture and cloth have room for any op
   expect heights.any(y => y < partner.y - 75.0)
 }
 
+test "nothing on a screen of any shape hides his shoes, even when he is far ahead" {
+  set_time_limit(120s)
+
+  // An idle player is left this far behind by the rehearsal's trot, and by the gala's gallop.
+  (title, gap) = each(("Dress Rehearsal", 160.0), ("Gala Night", 190.0))
+  tab = start(title, frame_rate: 4)
+  for is_stretched in [false, true] {
+    if is_stretched {
+      expect becomes_true(10s, () => place_of(tab, ".partner").y < -gap)
+    }
+
+    for (width, height) in [(1280, 800), (360, 640), (740, 360)] {
+      tab.resize(width, height)
+      overlays =
+        tab.bounding_boxes(css(".curtain, .tally, .gauge, .news p, .crib, .prompt, .pad button"))
+      for shoe in tab.bounding_boxes(css(".partner .upper")) {
+        expect shoe.x >= 0.0 and shoe.x + shoe.width <= F64(width) and shoe.width > 10.0
+        expect shoe.y >= 0.0 and shoe.y + shoe.height <= F64(height)
+        expect not overlays.any(overlay => overlay.overlaps(shoe))
+      }
+    }
+  }
+}
+
 test "a pause stops the clock, and lets go of the keys" {
   tab = start("Dress Rehearsal")
   wait(200ms)
