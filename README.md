@@ -27,34 +27,55 @@ shows, and the first has a prompter. Each can earn five stars, and your browser 
 
 ## The rules that it keeps
 
-These are proved for every performance, whatever keys are held. The first three are stated in
-[promises.stet](site/src/rules/promises.stet), and the last in
-[performance.stet](site/src/rules/performance.stet) and [replay.stet](site/src/rules/replay.stet).
-Times are the game's own, at 60 ticks a second.
+The proofs cover every performance, whatever keys are held. Most are stated in
+[promises.stet](site/src/rules/promises.stet). Times are the game's own, at 60 ticks a second. No proof
+says what reaches the screen, so each rule also says where its tests take over.
 
-1. **He shows a routine's opening step before committing to it.** It's proved that he spends at least a
-   second in that routine's opening step first, even after a tug, and that he doesn't travel or turn
-   during one. That the steps are drawn, and look different from each other, is only tested.
-2. **He changes his mind only under enough pull.** It's proved that he never drops a routine unless he
-   has just felt a pull of at least 32 cm for a fifth of a second. Working out that pull from the cloth
-   and the keys is only tested.
-3. **The costume splits only after the strain warning has appeared.** It's proved that the costume starts
-   whole, and that no stitch goes unless the warning has been on for the last three quarters of a second.
-   Measuring the strain, and getting the warning onto the screen, even at one frame a second, are only
-   tested.
-4. **The replay uses exactly the recorded positions.** It's proved that each tick adds one frame to the
-   recording and changes no other, and that a replay holds those same frames and gives one back
-   untouched, wherever you seek. That the horse is drawn where its frame says is only tested.
+1. **He shows a routine's opening step before committing to it.**
+   - Proved: he spends at least a second in that routine's opening step first, even after a tug, and
+     doesn't travel or turn during one. From the step's eighth tick, his feet are in that routine's pose
+     and no other's, as [telltales.stet](site/src/telltales.stet) describes them.
+   - Only tested: the shoes are drawn in that pose in every show, and at one frame a second. They stay
+     in the picture and clear of the cloth, with the player up to 1.6 m to one side and 3 m behind him,
+     and nothing is laid over them on three shapes of screen. He then moves as the routine's name says.
+   - After a split he carries on alone, and the player can no longer count on seeing his feet.
+2. **He changes his mind only under enough pull.**
+   - Proved: he never drops a routine unless he has just felt a pull of at least 32 cm for a fifth of a
+     second. For as much of that time as he was dancing, the pull was at least 58 cm and the strain
+     warning was on. A pull needs an unsplit costume, is never more than the strain, and needs a held
+     key that takes the player further from their place, so being dragged is never one.
+   - Only tested: a pull's exact size and direction, that holding a key long enough does sway him, and
+     that the keys and buttons reach the game.
+3. **The costume splits only after the strain warning has appeared.**
+   - Proved: the costume starts whole, and no stitch goes unless the warning has been on for the last
+     three quarters of a second. From the first tick until a split, the warning is on just when the
+     recorded positions stretch the cloth by 58 cm, give or take 0.1 mm. That proof starts from where the
+     player is as Gerald would see it, and assumes that it's within 20 m.
+   - Only tested: working out that view from their places on the stage, since the prover can't follow a
+     sine, and the 20 m. So is the banner: it's up while the warning is on, in every show, even at one
+     frame a second, and fits three shapes of screen.
+4. **The replay uses exactly the recorded positions.**
+   - Proved, partly in [performance.stet](site/src/rules/performance.stet) and
+     [replay.stet](site/src/rules/replay.stet): each tick adds one frame to the recording, in its place,
+     and no frame ever changes. A replay holds those same frames and gives one back untouched, wherever
+     you seek.
+   - Only tested: the page replays the performance that was just given, and draws the frame that's asked
+     for, with its two places, its heading, the steps that the player saw, and its split.
 
 Everything else is tested and not proved: movement, marks, crashes, the review, the prompter's advice,
-pausing, touch, saved stars, and that each show can earn five stars. The tests play the sound in
-Chromium, but nobody has listened to it.
+pausing, touch, saved stars, and that each show can earn five stars. None of the four rules rests on a
+check at run time.
+
+No test sees colors, opacity or how long a CSS animation takes. So look for yourself if you restyle the
+banner or the shoes, or slow the curtain, which has to be up within a second. The tests play the sound
+in Chromium, but nobody has listened to it.
 
 ## The code
 
 All of it is in site/src.
 
 - rules/ has the game itself, with no vars or views. Start at frame.stet, which plays one tick.
+- footwork.stet poses the feet for both pictures.
 - inside/ draws a frame from within the costume, and house/ draws the same frame from the seats.
 - screens/ has the foyer, the stage and the replay, and sound/ has the band.
 - game.stet, screening.stet, controls.stet and scrapbook.stet hold the state.
