@@ -44,8 +44,8 @@ says what reaches the screen, so each rule also says where its tests take over.
      second. For as much of that time as he was dancing, the pull was at least 58 cm and the strain
      warning was on. A pull needs an unsplit costume, is never more than the strain, and needs a held
      key that takes the player further from their place, so being dragged is never one.
-   - Only tested: a pull's exact size and direction, that holding a key long enough does sway him, and
-     that the keys and buttons reach the game.
+   - Only tested: working out which way the player is from their place, a pull's exact size and
+     direction, that holding a key long enough does sway him, and that the keys and buttons reach the game.
 3. **The costume splits only after the strain warning has appeared.**
    - Proved: the costume starts whole, and no stitch goes unless the warning has been on for the last
      three quarters of a second. From the first tick until a split, the warning is on just when the
