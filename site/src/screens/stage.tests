@@ -183,6 +183,13 @@ test "nothing on a screen of any shape hides his shoes, even when he is far ahea
   }
 }
 
+test "his shoes can be made out on a small phone that's turned sideways" {
+  set_time_limit(120s)
+  tab = start("Dress Rehearsal", frame_rate: 4)
+  tab.resize(568, 320)
+  expect tab.bounding_box(css(".partner .left-leg .upper")).width > 10.0
+}
+
 test "a pause stops the clock, and lets go of the keys" {
   tab = start("Dress Rehearsal")
   wait(200ms)
