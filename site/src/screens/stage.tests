@@ -6,6 +6,17 @@ import ../telltales { looks_like }
 
 with test_tabs
 
+// These are two common phones, and then every pairing from a zoomed-in laptop to a large window.
+// The layout changes at a width of 832 and a height of 480, and when the window is upright.
+fn window_sizes() -> List<(Int, Int)> {
+  var sizes: List<(Int, Int)> = [(360, 640), (740, 360)]
+  for width in [320, 400, 480, 568, 700, 832, 1280] {
+    for height in [240, 320, 400, 480, 800] { sizes.push((width, height)) }
+  }
+
+  sizes
+}
+
 test "the tally and the gauges follow the first routine" {
   tab = start("Dress Rehearsal")
   expect tab.texts(css(".tally dd")) == ["0 of 4", "10", "1:20"]
@@ -119,7 +130,7 @@ test "the banner is inside the window, with nothing over it, on a screen of any 
   tab = start("Gala Night", frame_rate: 4)
   tab.key_down("left")
   expect becomes_true(10s, () => tab.is_visible(role(:alert)))
-  for (width, height) in [(1280, 800), (360, 640), (740, 360)] {
+  for (width, height) in window_sizes() {
     tab.resize(width, height)
     banner = tab.bounding_box(role(:alert))
     expect banner.x >= 0.0 and banner.x + banner.width <= F64(width)
@@ -170,7 +181,7 @@ test "nothing on a screen of any shape hides his shoes, even when he is far ahea
       expect becomes_true(10s, () => place_of(tab, ".partner").y < -gap)
     }
 
-    for (width, height) in [(1280, 800), (360, 640), (740, 360)] {
+    for (width, height) in window_sizes() {
       tab.resize(width, height)
       overlays =
         tab.bounding_boxes(css(".curtain, .tally, .gauge, .news p, .crib, .prompt, .pad button"))
@@ -179,6 +190,20 @@ test "nothing on a screen of any shape hides his shoes, even when he is far ahea
         expect shoe.y >= 0.0 and shoe.y + shoe.height <= F64(height)
         expect not overlays.any(overlay => overlay.overlaps(shoe))
       }
+    }
+  }
+}
+
+test "on a screen of any shape, the buttons and words are in the window and clear of each other" {
+  set_time_limit(120s)
+  tab = start("Dress Rehearsal", frame_rate: 4)
+  for (width, height) in window_sizes() {
+    tab.resize(width, height)
+    parts = tab.bounding_boxes(css(".stage button, .tally, .gauge, .prompt"))
+    for i, part in parts {
+      expect part.x >= 0.0 and part.x + part.width <= F64(width)
+      expect part.y >= 0.0 and part.y + part.height <= F64(height)
+      expect not parts[..i].any(other => other.overlaps(part))
     }
   }
 }
