@@ -37,7 +37,7 @@ says what reaches the screen, so each rule also says where its tests take over.
      and no other's, as [telltales.stet](site/src/telltales.stet) describes them.
    - Only tested: the shoes are drawn in that pose in every show, and at one frame a second. They stay
      in the picture and clear of the cloth, with the player up to 1.6 m to one side and 3 m behind him,
-     and nothing is laid over them on three shapes of screen. He then moves as the routine's name says.
+     and nothing is laid over them in 37 sizes of window. He then moves as the routine's name says.
    - After a split he carries on alone, and the player can no longer count on seeing his feet.
 2. **He changes his mind only under enough pull.**
    - Proved: he never drops a routine unless he has just felt a pull of at least 32 cm for a fifth of a
@@ -53,7 +53,7 @@ says what reaches the screen, so each rule also says where its tests take over.
      player is as Gerald would see it, and assumes that it's within 20 m.
    - Only tested: working out that view from their places on the stage, since the prover can't follow a
      sine, and the 20 m. So is the banner: it's up while the warning is on, in every show, even at one
-     frame a second, and fits three shapes of screen.
+     frame a second, and fits those same windows.
 4. **The replay uses exactly the recorded positions.**
    - Proved, partly in [performance.stet](site/src/rules/performance.stet) and
      [replay.stet](site/src/rules/replay.stet): each tick adds one frame to the recording, in its place,
