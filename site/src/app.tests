@@ -60,10 +60,11 @@ test "the cloth goes taut, then strains, and then shows each stitch that it has 
   expect tab.count(css(".stitch")) == 7 and tab.count(css(".loose-thread")) == 3
 }
 
-// Holds whichever keys the prompter names, until the show is over.
+// Holds whichever keys the prompter names, until the curtain starts to fall.
 fn obey_the_prompter(tab: BrowserTab) {
   var held = Set<Text>()
-  while tab.texts(css(".prompt")).first() is some(advice) {
+  while tab.count(css(".curtain.falling")) == 0 {
+    advice = tab.texts(css(".prompt"))[0]
     for (word, key) in [
       ("↑", "up"), ("↓", "down"), ("←", "left"), ("→", "right"), ("Space", "space"),
     ] {
@@ -86,6 +87,7 @@ test "a player who obeys the prompter gets roses, and the stars outlast a reload
   set_time_limit(120s)
   tab = start("Dress Rehearsal", frame_rate: 8)
   obey_the_prompter(tab)
+  wait(1s)
   expect tab.has_text(css(".story"), "found 4 of its 4 marks")
   expect tab.is_visible("★ Hit them all, and bow")
     and tab.is_visible("★ Dance 3 in 4 routines in step")
@@ -97,6 +99,15 @@ test "a player who obeys the prompter gets roses, and the stars outlast a reload
 
   tab.reload()
   expect tab.texts(css(".ticket:first-child .stars")) == stars
+}
+
+test "a pause after the bow doesn't cost the player their stars" {
+  set_time_limit(120s)
+  tab = start("Dress Rehearsal", frame_rate: 8)
+  obey_the_prompter(tab)
+  tab.press("escape")
+  tab.click("Choose a show")
+  expect tab.texts(css(".ticket .stars")).any(stars => stars.starts_with("★★★★"))
 }
 
 test "a show and its replay run with the sound on" {
