@@ -1,4 +1,4 @@
-import test_tabs { css, open_tab, wait }
+import test_tabs { becomes_true, css, open_tab, wait }
 import ../helpers { feet_in, place_of, start, tear_the_costume }
 import ../rules/routine { Routine }
 import ../telltales { looks_like }
@@ -41,4 +41,25 @@ test "a bad night doesn't replace a better review" {
   tear_the_costume(tab)
   tab.click("Choose a show")
   expect tab.texts(css(".ticket .stars")) == ["★★★☆☆"]
+}
+
+test "once the curtain starts to fall, the show's stars are kept however the player leaves" {
+  tab = start("Gala Night", frame_rate: 4)
+  tab.key_down("left")
+  expect becomes_true(30s, () => tab.count(css(".curtain.falling")) == 1)
+  wait(each(0s, 500ms))
+  match each("reload", "away", "Start over", "Choose a show", "On with the show") {
+    "reload" => {}
+    "away" => {
+      tab.hide()
+      tab.show()
+    }
+    button => {
+      tab.press("p")
+      tab.click(button)
+    }
+  }
+
+  tab.reload()
+  expect tab.texts(css(".ticket:last-child .stars")) == ["☆☆☆☆☆"]
 }
