@@ -63,6 +63,8 @@ task perform {
     advance(metronome.ticks_until(time))
   }
 
+  // The player may leave while the curtain falls, so the stars are saved first.
+  write_review()
   await sleep(curtain_time)
   take_seats()
 }
@@ -73,10 +75,13 @@ fn advance(ticks: Int) {
   speaker.play(@performance.frames[recorded..], :in_costume)
 }
 
-fn take_seats() {
+fn write_review() {
   review = Review(@performance.frames)
   @verdict = review
   scrapbook.paste_in(@now.show, review.stars())
+}
+
+fn take_seats() {
   screening.open(@performance)
   @scene = :seats
 }
