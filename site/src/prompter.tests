@@ -35,3 +35,7 @@ test "the prompter's advice is good, even for slow hands" {
   expect reviews.all(review => review.earns(:in_step))
   expect reviews.count(review => review.ending == :bowed) >= 8
 }
+
+test "the prompter doesn't have the player tug him into backing over the milk churn" {
+  expect obedient_rehearsal(2).crashes == 0
+}
