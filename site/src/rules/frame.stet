@@ -49,6 +49,8 @@ pub data Frame {
 // The mark to head for, until they've all been hit.
 pub fn Frame.next_mark(self) -> Vector? { @show.marks().get(@marks_hit) }
 
+pub fn Frame.marks_to_hit(self) -> List<Vector> { @show.marks()[@marks_hit..] }
+
 pub fn Frame.ticks_since_fall(self, prop: PropKind) -> Int? {
   @falls.first_where(fall => fall.prop == prop).map(fall => @tick - fall.tick)
 }
@@ -135,7 +137,7 @@ fn Frame.note_crashes(edit self, edge: Edge?) {
   }
 
   for prop in @standing_props() {
-    if prop.is_hit_by(@horse.front) or prop.is_hit_by(@horse.hind) {
+    if @horse.hits(prop) {
       @falls.push(Fall { prop: prop.kind, tick: @tick })
       @events.push(:toppled(prop.kind))
     }

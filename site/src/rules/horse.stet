@@ -1,7 +1,7 @@
 // Two actors, and the cloth between them.
 import ./mind { Mind, Pull }
 import ./routine { Routine }
-import ./stage
+import ./stage { Prop }
 import ./vector { Vector }
 
 // How far behind the front half the back half stands when the cloth hangs easy.
@@ -45,6 +45,8 @@ pub fn Horse.new(front: Vector, heading: F64) -> Horse {
 pub fn Horse.relative(self, place: Vector) -> Vector { (place - @front).turned(-@heading) }
 
 pub fn Horse.is_on(self, mark: Vector) -> Bool { @front.distance_to(mark) <= stage.mark_radius }
+
+pub fn Horse.hits(self, prop: Prop) -> Bool { prop.is_hit_by(@front) or prop.is_hit_by(@hind) }
 
 // How far the back half is from where it belongs.
 pub fn Horse.offset(self) -> Vector { @relative(@hind) + Vector { y: body_length } }

@@ -12,13 +12,18 @@ const cost_per_degree = 2.5
 // Where a routine would lead.
 pub data Outlook { hits_mark: Bool, crashes: Bool, cost: F64 }
 
-// Dances the routine in his head.
-pub fn outlook(start: Horse, routine: Routine, mark: Vector, props: [Prop]) -> Outlook {
+// Dances the routine in his head, with a back half that keeps its place. `marks` are those that are
+// still to be hit, in order.
+pub fn outlook(start: Horse, routine: Routine, marks: [Vector], props: [Prop]) -> Outlook {
+  require not marks.is_empty()
+
+  mark = marks[0]
   var horse = copy start, hits_mark = false, crashes = false
   for _ in 0..dance_ticks {
-    edge = horse.dance(routine, mark)
+    edge = horse.dance(routine, if hits_mark { marks.get(1) } else { mark })
+    horse = Horse(horse.front, horse.heading)
     hits_mark = hits_mark or horse.is_on(mark)
-    crashes = crashes or edge is not none or props.any(prop => prop.is_hit_by(horse.front))
+    crashes = crashes or edge is not none or props.any(prop => horse.hits(prop))
   }
 
   way = horse.relative(mark)
@@ -26,9 +31,9 @@ pub fn outlook(start: Horse, routine: Routine, mark: Vector, props: [Prop]) -> O
   Outlook { hits_mark, crashes, cost: if crashes { detour + crash_cost } else { detour } }
 }
 
-// The routine that does most to reach the mark.
-pub fn sensible_idea(horse: Horse, mark: Vector, props: [Prop]) -> Routine {
-  repertoire().min_by(routine => outlook(horse, routine, mark, props).cost.to_int_clamped())
+// The routine that does most to reach the first of the marks.
+pub fn sensible_idea(horse: Horse, marks: [Vector], props: [Prop]) -> Routine {
+  repertoire().min_by(routine => outlook(horse, routine, marks, props).cost.to_int_clamped())
     else panic("he knows no routines")
 }
 

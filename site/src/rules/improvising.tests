@@ -6,16 +6,16 @@ import ./mind { Mind, Pull }
 fn centered() -> Horse { Horse(Vector { y: 300.0 }, -90.0) }
 
 test "when he's sensible he heads for the mark" {
-  expect sensible_idea(centered(), Vector { x: 440.0, y: 300.0 }, []) == :gallop
-  expect sensible_idea(centered(), Vector { x: 70.0, y: 550.0 }, []) == :wheel_left
-  expect sensible_idea(centered(), Vector { x: -200.0, y: 300.0 }, []) == :reverse_trot
+  expect sensible_idea(centered(), [Vector { x: 440.0, y: 300.0 }], []) == :gallop
+  expect sensible_idea(centered(), [Vector { x: 70.0, y: 550.0 }], []) == :wheel_left
+  expect sensible_idea(centered(), [Vector { x: -200.0, y: 300.0 }], []) == :reverse_trot
 }
 
 test "when he's sensible he doesn't charge through the cake" {
   cake = Prop { kind: :cake, at: Vector { x: 270.0, y: 300.0 } }
   mark = Vector { x: 440.0, y: 300.0 }
-  expect outlook(centered(), :gallop, mark, [cake]).crashes
-  expect sensible_idea(centered(), mark, [cake]) == :trot
+  expect outlook(centered(), :gallop, [mark], [cake]).crashes
+  expect sensible_idea(centered(), [mark], [cake]) == :trot
 }
 
 test "a whim is never a repeat, or an early bow" (latest: Routine, seed: Int) {
@@ -48,7 +48,7 @@ test "a crash is foreseen just when playing the routine would have one" {
     front = Vector { x: rng.float() * 900.0 - 450.0, y: rng.float() * 440.0 + 110.0 }
     horse = Horse(front, rng.float() * 360.0)
     now = Frame { show: :gala, horse, mind, marks_hit: rng.below(6) }
-    mark = now.next_mark() else panic("the gala has six marks")
-    expect outlook(horse, routine, mark, now.standing_props()).crashes == crashes_when_played(now)
+    foreseen = outlook(horse, routine, now.marks_to_hit(), now.standing_props())
+    expect foreseen.crashes == crashes_when_played(now)
   }
 }

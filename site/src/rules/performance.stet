@@ -50,10 +50,10 @@ fn Performance.think(edit self) -> Routine {
   claim identical(@frames, old @frames)
 
   now = copy @now()
-  mark = now.next_mark() else return :bow
+  if now.next_mark() is none { return :bow }
   if not @overture.is_empty() { return @overture.remove(0) }
   if @rng.chance(now.show.sense) {
-    improvising.sensible_idea(now.horse, mark, now.standing_props())
+    improvising.sensible_idea(now.horse, now.marks_to_hit(), now.standing_props())
   } else {
     improvising.whim(now.mind.routine, edit @rng)
   }

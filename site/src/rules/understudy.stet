@@ -37,17 +37,16 @@ pub fn input_for(now: Frame) -> Input {
 
 // The tug that would do most good, if the routine that he's showing is a bad one.
 pub fn tug_to_make(now: Frame) -> Direction? {
-  mark = try now.next_mark()
   routine = now.mind.routine
-  if routine == :cancan { return none }
+  if routine == :cancan or now.next_mark() is none { return none }
 
-  best = try Direction.all.min_by(tug => cost(now, instead_of(routine, tug), mark).to_int_clamped())
-  saving = cost(now, routine, mark) - cost(now, instead_of(routine, best), mark)
+  best = try Direction.all.min_by(tug => cost(now, instead_of(routine, tug)).to_int_clamped())
+  saving = cost(now, routine) - cost(now, instead_of(routine, best))
   if saving >= worthwhile_saving { best } else { none }
 }
 
-fn cost(now: Frame, routine: Routine, mark: Vector) -> F64 {
-  improvising.outlook(now.horse, routine, mark, now.standing_props()).cost
+fn cost(now: Frame, routine: Routine) -> F64 {
+  improvising.outlook(now.horse, routine, now.marks_to_hit(), now.standing_props()).cost
 }
 
 fn correction(drift: F64) -> F64 {
