@@ -235,6 +235,15 @@ test "a pause stops the clock, and lets go of the keys" {
   expect place_of(tab, ".partner").x == 0.0
 }
 
+test "holding Escape a little too long doesn't undo the pause" {
+  set_time_limit(120s)
+  tab = start("Gala Night", frame_rate: 4)
+  tab.key_down("escape")
+  tab.key_repeat("escape")
+  tab.key_up("escape")
+  expect tab.is_visible("Intermission")
+}
+
 test "after the Pause button has been used, Space still kicks and doesn't press it" {
   tab = start("Gala Night")
   wait(200ms)
