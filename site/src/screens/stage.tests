@@ -244,6 +244,30 @@ test "holding Escape a little too long doesn't undo the pause" {
   expect tab.is_visible("Intermission")
 }
 
+type Pausing = not_at_all | before_the_key | while_it_is_down
+
+// Whether the show is paused once the key has been let go, and whether the sound was switched.
+fn after_holding(key: Str, pausing: Pausing, repeats: Int) -> (Bool, Bool) {
+  tab = start("Gala Night", frame_rate: 4, has_sound: true)
+  setting = tab.stored(:local, "muted")
+  if pausing == :before_the_key { tab.click("Pause") }
+  tab.key_down(key)
+  if pausing == :while_it_is_down and tab.count(role(:dialog)) == 0 { tab.click("Pause") }
+  for _ in 0..repeats { tab.key_repeat(key) }
+  tab.key_up(key)
+
+  outcome = (tab.count(role(:dialog)) == 1, tab.stored(:local, "muted") != setting)
+  tab.close()
+  outcome
+}
+
+test "a key that repeats does just what one press of it does" {
+  set_time_limit(120s)
+  key = each("escape", "p", "m", "space", "enter")
+  pausing = each(Pausing.not_at_all, Pausing.before_the_key, Pausing.while_it_is_down)
+  expect after_holding(key, pausing, 1) == after_holding(key, pausing, 0)
+}
+
 test "after the Pause button has been used, Space still kicks and doesn't press it" {
   tab = start("Gala Night")
   wait(200ms)
