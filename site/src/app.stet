@@ -18,7 +18,9 @@ const commands = [
 var listener = shortcuts.Listener()
 
 fn press(event: KeyEvent) {
-  match @listener.press(event, commands) {
+  // A key that's held repeats, but it gives its command only once.
+  command = if event.repeat { none } else { @listener.press(event, commands) }
+  match command {
     some(:pause) => game.pause()
     some(:mute) => speaker.toggle()
     none => hold(event)

@@ -9,6 +9,7 @@ pub view Intermission() {
     style.width="min(72rem, 94vw)"
     style.max-width="none"
     on.close={game.resume()}
+    on.keydown={ignore_if_held(event)}
   >
     <div class="stack">
       <h2>"Intermission"</h2>
@@ -20,4 +21,9 @@ pub view Intermission() {
       <Crib/>
     </div>
   </dialog.Dialog>
+}
+
+// A key that has been down since before the pause mustn't end it.
+fn ignore_if_held(event: KeyEvent) {
+  if event.repeat and event.key is "Escape" | " " { event.prevent_default() }
 }
