@@ -20,10 +20,12 @@ It's HTML and SVG, written in Stet, whose pages are experimental. It has only be
 - To **tug**, pull away until the cloth is taut, and hold it for a moment. A tug against a turn or a
   sidestep sends him straight on. Otherwise he wheels your way, or reverses if you pulled back. Once
   he's dancing, it takes a pull that sets off the strain warning. Being dragged doesn't count as a pull.
+  One tug changes his mind once, so let go before you tug again.
 - If you stay in the warning, the seam's ten stitches go one by one, and then the costume splits.
 
 A show ends with a bow after the last mark, when its time is up, or soon after a split. There are three
-shows, and the first has a prompter. Each can earn five stars, and your browser keeps your best.
+shows, and the first has a prompter. Each can earn five stars, and your browser keeps your best. In a
+small window, everything on the stage's screen shrinks to fit.
 
 ## The rules that it keeps
 
@@ -37,15 +39,19 @@ says what reaches the screen, so each rule also says where its tests take over.
      and no other's, as [telltales.stet](site/src/telltales.stet) describes them.
    - Only tested: the shoes are drawn in that pose in every show, and at one frame a second. They stay
      in the picture and clear of the cloth, with the player up to 1.6 m to one side and 3 m behind him,
-     and nothing is laid over them in 37 sizes of window. He then moves as the routine's name says.
-   - After a split he carries on alone, and the player can no longer count on seeing his feet.
+     and no gauge, caption or button covers them in 37 sizes of window, from 320 by 240 up. He then
+     moves as the routine's name says.
+   - After a split he carries on alone, and the player can no longer count on seeing his feet. A player
+     who crowds him can also hide part of a shoe with a hoof.
 2. **He changes his mind only under enough pull.**
    - Proved: he never drops a routine unless he has just felt a pull of at least 32 cm for a fifth of a
      second. For as much of that time as he was dancing, the pull was at least 58 cm and the strain
      warning was on. A pull needs an unsplit costume, is never more than the strain, and needs a held
-     key that takes the player further from their place, so being dragged is never one.
+     key that takes the player further from their place. So just being dragged is never one, but once
+     such a key is held, the stretch from being dragged counts too.
    - Only tested: working out which way the player is from their place, a pull's exact size and
-     direction, that holding a key long enough does sway him, and that the keys and buttons reach the game.
+     direction, that a fresh tug that's held long enough does sway him, and that the keys and buttons
+     reach the game.
 3. **The costume splits only after the strain warning has appeared.**
    - Proved: the costume starts whole, and no stitch goes unless the warning has been on for the last
      three quarters of a second. From the first tick until a split, the warning is on just when the
@@ -69,6 +75,19 @@ check at run time.
 No test sees colors, opacity or how long a CSS animation takes. So look for yourself if you restyle the
 banner or the shoes, or slow the curtain, which has to be up within a second. The tests play the sound
 in Chromium, but nobody has listened to it.
+
+## Questions for the owner
+
+1. **Should a second tug count if the player never lets go?** It doesn't. Rolling from ↓ to → keeps the
+   first tug going, so he ignores the second, and the cloth may tear. It could count whenever the
+   direction changes, but then a sloppy diagonal could change his mind twice.
+2. **Should the curtain come down at once after a split?** He dances on for three and a half seconds,
+   often out of the player's sight, and the review counts his crashes.
+3. **Should his shoes be drawn over the player's hooves?** They're under them, so kicking while pressed
+   up against him hides about half of a shoe at times.
+4. **Should obeying the prompter always be safe?** It looks one routine ahead, and assumes that the player
+   keeps their place. About one obedient rehearsal in five has a crash, as when he's boxed in, or a
+   tug walks the player into a prop.
 
 ## The code
 
