@@ -27,6 +27,7 @@ var held = Map<Holder, Control>()
 
 pub live input = Input {
   legs: Vector { x: axis(:left, :right), y: axis(:back, :forward) },
+  keys: direction_keys(),
   is_kicking: is_held(:kick),
 }
 
@@ -37,6 +38,20 @@ pub fn hold(holder: Holder, control: Control) { @held[holder] = control }
 pub fn release(holder: Holder) { _ = @held.swap_remove(holder) }
 
 pub fn release_all() { @held = Map() }
+
+// A button is one key, whichever finger is on it.
+fn direction_keys() -> List<Text> {
+  var keys = List<Text>()
+  for holder, control in @held {
+    if control == :kick { continue }
+    keys.push(match holder {
+      :keyboard(code) => code
+      :pointer(_) => "{control.label} button"
+    })
+  }
+
+  keys
+}
 
 fn axis(negative: Control, positive: Control) -> F64 {
   (if is_held(positive) { 1.0 } else { 0.0 }) - (if is_held(negative) { 1.0 } else { 0.0 })

@@ -5,13 +5,13 @@ import ./rules/vector { Vector }
 
 fn obeying(advice: Str) -> Input {
   if advice.contains("Get ready") and not advice.contains("early") { return Input {} }
-  Input {
-    legs: Vector {
+  Input(
+    Vector {
       x: named(advice, "→") - named(advice, "←"),
       y: named(advice, "↑") - named(advice, "↓"),
     },
     is_kicking: advice.contains("Space"),
-  }
+  )
 }
 
 fn named(advice: Str, key: Str) -> F64 {

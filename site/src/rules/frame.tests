@@ -1,4 +1,4 @@
-const forward = Input { legs: Vector { y: 1.0 } }
+const forward = Input(Vector { y: 1.0 })
 
 // A rehearsal in which the horse faces the audience's right, and an opening step lasts 60 ticks.
 fn starting(routine: Routine, x: F64, y: F64) -> Frame {
@@ -47,8 +47,7 @@ test "running at the wings is one bump for each routine" {
 }
 
 test "a tug that's never let go changes his mind once, and then tears the costume" {
-  events =
-    events_from(starting(:trot, -400.0, 200.0), Input { legs: Vector { x: -1.0 } }, ticks: 400)
+  events = events_from(starting(:trot, -400.0, 200.0), Input(Vector { x: -1.0 }), ticks: 400)
   expect events.filter(event => event is :talked_out_of(_)) == [:talked_out_of(:trot)]
   expect events.count(event => event == :lost_stitch) == 9
     and events.count(event => event == :split) == 1
@@ -63,7 +62,7 @@ test "time runs out on the last tick, unless there's a bow to take" {
 }
 
 test "once the costume has split, no tug reaches him, and no cloth draws the player back" {
-  left = Input { legs: Vector { x: -1.0 } }
+  left = Input(Vector { x: -1.0 })
   var whole = starting(:cancan, -400.0, 200.0)
   whole.horse.hind.y += 70.0
   var torn = copy whole

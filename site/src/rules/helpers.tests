@@ -13,7 +13,7 @@ pub fn ragged_performance(show: Show, seed: Int) -> Performance {
     for _ in 0..rng.below(200) { performance.advance(understudy.input_for(performance.now())) }
 
     legs = Vector { x: F64(rng.below(3) - 1), y: F64(rng.below(3) - 1) }
-    input = Input { legs, is_kicking: rng.chance(0.2) }
+    input = Input(legs, is_kicking: rng.chance(0.2))
     for _ in 0..rng.below(180) { performance.advance(input) }
   }
 

@@ -23,8 +23,24 @@ const elasticity = 1.0 / 45.0
 const field_of_view = 60.0
 const veer_per_tick = 0.25
 
-// What the player is holding. `legs` is a direction from the horse's own point of view.
-pub data Input { legs: Vector = Vector {}, is_kicking: Bool = false }
+// What the player is holding. `legs` is a direction from the horse's own point of view. `keys`
+// names each direction key or touch button that's down, even if two agree or cancel out.
+pub data Input { legs: Vector = Vector {}, keys: List<Text> = [], is_kicking: Bool = false }
+  where legs == Vector {} or not keys.is_empty()
+
+// Holds the arrow keys for this direction.
+pub fn Input.new(legs: Vector, is_kicking: Bool = false) -> Input {
+  var keys = List<Text>()
+  if legs.x != 0.0 {
+    keys.push(if legs.x < 0.0 { "ArrowLeft" } else { "ArrowRight" })
+  }
+
+  if legs.y != 0.0 {
+    keys.push(if legs.y < 0.0 { "ArrowDown" } else { "ArrowUp" })
+  }
+
+  Input { legs, keys, is_kicking }
+}
 
 pub data Horse {
   front: Vector,

@@ -9,7 +9,7 @@ fn danced(routine: Routine, legs: Vector, ticks: Int = 180, spotlight: Vector? =
   var horse = Horse(center, -90.0), mind = Mind(routine, 60)
   for _ in 0..ticks {
     _ = horse.lead(mind, spotlight)
-    horse.follow(Input { legs }, false)
+    horse.follow(Input(legs), false)
     mind = mind.next(Pull {}, routine)
   }
 

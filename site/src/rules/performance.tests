@@ -9,7 +9,7 @@ const back = Vector { y: -1.0 }
 fn changes_of_mind(holds: [(Vector, Int)]) -> List<(Int, Routine)> {
   var performance = Performance(:rehearsal, 0)
   for (legs, ticks) in holds {
-    for _ in 0..ticks { performance.advance(Input { legs }) }
+    for _ in 0..ticks { performance.advance(Input(legs)) }
   }
 
   performance.frames.filter(gives_in).map(now => (now.tick, now.mind.routine))

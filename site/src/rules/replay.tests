@@ -12,7 +12,7 @@ test "a replay has both halves just where they were at the time" (
   for (x, y) in moves {
     for _ in 0..20 {
       if performance.is_over() { break }
-      performance.advance(Input { legs: Vector { x: F64(x), y: F64(y) } })
+      performance.advance(Input(Vector { x: F64(x), y: F64(y) }))
       seen.push(performance.now().horse)
     }
   }

@@ -25,14 +25,14 @@ pub fn input_for(now: Frame) -> Input {
   mind = now.mind
   has_read_step = mind.age >= reading_ticks
   if has_read_step and not mind.is_committed() and tug_to_make(now) is some(tug) {
-    return Input { legs: legs_for(tug) }
+    return Input(legs_for(tug))
   }
 
   offset = now.horse.offset()
-  Input {
-    legs: Vector { x: correction(offset.x), y: correction(offset.y) },
+  Input(
+    Vector { x: correction(offset.x), y: correction(offset.y) },
     is_kicking: has_read_step and mind.routine == :cancan,
-  }
+  )
 }
 
 // The tug that would do most good, if the routine that he's showing is a bad one.

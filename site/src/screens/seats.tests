@@ -54,7 +54,7 @@ test "both of the replay's pictures draw the very frame that's asked for" {
 
   // With one key held throughout, the rehearsal is over before he has had a random idea.
   var expected = Performance(:rehearsal, 0)
-  while not expected.is_over() { expected.advance(Input { legs: Vector { x: -1.0 } }) }
+  while not expected.is_over() { expected.advance(Input(Vector { x: -1.0 })) }
   tab = start("Dress Rehearsal", frame_rate: 4)
   tear_the_costume(tab)
   tab.click("Pause the replay")
