@@ -1,3 +1,4 @@
+import random
 import ./vector { Vector }
 
 const left = Vector { x: -1.0 }
@@ -29,4 +30,68 @@ test "letting go of half of a diagonal doesn't start a new tug" {
 
 test "one key changes his mind once, however long it's held" {
   expect changes_of_mind([(left, 140)]) == [(37, :wheel_left)]
+}
+
+// Two of these do the same thing, and some pairs cancel out.
+table Key | x: F64 | y: F64 {
+  up      | 0.0    | 1.0
+  left    | -1.0   | 0.0
+  down    | 0.0    | -1.0
+  right   | 1.0    | 0.0
+  d       | 1.0    | 0.0
+}
+
+fn holding(keys: [Key]) -> Input {
+  ways = [Vector { y: 1.0 }, left, back, right].filter(
+    way => keys.any(key => way == Vector { x: key.x, y: key.y })
+  )
+  Input {
+    legs: Vector { x: ways.sum(way => way.x), y: ways.sum(way => way.y) },
+    keys: keys.map(key => "{key.name}"),
+  }
+}
+
+// A whole show, by a player who presses or lets go of one key at a time, so that most overlap.
+fn rolling_performance(show: Show, seed: Int) -> Performance {
+  var performance = Performance(show, seed), rng = random.new(seed), held = List<Key>()
+  while not performance.is_over() {
+    if rng.below(3) < held.size {
+      _ = held.remove(rng.below(held.size))
+    } else {
+      free = Key.all.filter(key => not held.has(key))
+      held.push(free[rng.below(free.size)])
+    }
+
+    for _ in 0..=rng.below(45) { performance.advance(holding(held)) }
+  }
+
+  performance
+}
+
+// Whether the player has pulled through all of these frames, with some one key down throughout.
+fn is_one_tug(frames: [Frame]) -> Bool {
+  frames.all(now => now.pull.force > 0)
+    and frames[0].input.keys.any(key => frames.all(now => now.input.keys.has(key)))
+}
+
+test "he gives in just when a fresh tug has been firm for 12 ticks" (show: Show, seed: Int) {
+  frames = rolling_performance(show, seed).frames
+  var gave_in_at: Int? = none, firm_for = 0
+  for tick in 1..frames.size {
+    (was, pull) = (frames[tick - 1].mind, frames[tick].pull)
+    is_spent = gave_in_at is some(start) and is_one_tug(frames[start..=tick])
+    is_firm = pull.force >= (if was.is_committed() { 58 } else { 32 })
+    argues = routine.instead_of(was.routine, pull.direction) != was.routine
+    firm_for = if is_firm and argues and not is_spent and not was.is_finished() {
+      firm_for + 1
+    } else {
+      0
+    }
+
+    expect gives_in(frames[tick]) == (firm_for == 12)
+    if firm_for == 12 {
+      gave_in_at = tick
+      firm_for = 0
+    }
+  }
 }

@@ -1,4 +1,4 @@
-import test_tabs { css, wait }
+import test_tabs { BrowserTab, css, wait }
 import ../helpers { place_of, start, tear_the_costume }
 
 with test_tabs
@@ -39,4 +39,45 @@ test "every screen fits a phone" {
   expect not tab.overflows_horizontally(css("html"))
   tab.click("Choose a show")
   expect not tab.overflows_horizontally(css("html"))
+}
+
+type Grip = key(Text) | button(label: Text, finger: Int)
+
+fn Grip.press(self, tab: BrowserTab) {
+  match self {
+    :key(name) => tab.key_down(name)
+    :button(label, finger) => tab.finger_down(label, 20.0, 20.0, finger: finger)
+  }
+}
+
+fn Grip.release(self, tab: BrowserTab) {
+  match self {
+    :key(name) => tab.key_up(name)
+    :button(_, finger) => tab.finger_up(finger: finger)
+  }
+}
+
+test "a tug ends with the key or button that made it, whatever else is down" {
+  set_time_limit(120s)
+  (first, second, outcome) = each(
+    (Grip.key("down"), Grip.key("right"), "right wheel"),
+    (Grip.button("Back", 1), Grip.button("Right", 2), "right wheel"),
+    (Grip.key("down"), Grip.key("s"), "reverse"),
+    (Grip.key("down"), Grip.button("Back", 1), "reverse"),
+  )
+  tab = start("Dress Rehearsal")
+  tab.key_down("space")
+  first.press(tab)
+  wait(750ms)
+  second.press(tab)
+  wait(50ms)
+  expect tab.has_text(css(".prompt"), "Now let go!")
+  first.release(tab)
+  wait(100ms)
+  expect not tab.has_text(css(".prompt"), "Now let go!")
+
+  wait(700ms)
+  second.release(tab)
+  wait(2500ms)
+  expect tab.has_text(css(".routine"), "The {outcome}:")
 }
