@@ -36,7 +36,7 @@ test "once he's dancing, his feet stride the way that he's going, or kick" {
     (Routine.cancan, -29.0, 28.1, 29.4),
   )
   var dancer = Mind(routine, 60)
-  for _ in 0..67 { dancer = dancer.next(Pull {}, routine) }
+  for _ in 0..67 { dancer = dancer.next(Pull {}, [], routine) }
   foot = front_feet(dancer).left
   expect foot.at.distance_to(Vector { x, y }) < 0.1 and foot.lift.is_near(lift, 0.1)
 }

@@ -37,7 +37,7 @@ table key_for(tug: Direction) -> Str {
 pub fn prompt(now: Frame) -> Text {
   routine = now.mind.routine
   if now.seam.is_split() { return "Curtain! Somebody get the curtain!" }
-  if now.mind.is_tug_spent { return "That told him. Now let go!" }
+  if now.mind.is_tug_spent() { return "That told him. Now let go!" }
   if now.mind.is_committed() {
     return "Now {answer_to(if routine == :gallop { :trot } else { routine })}!"
   }

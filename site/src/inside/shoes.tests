@@ -60,7 +60,7 @@ fn is_well_inside(place: Vector, polygon: [Vector], margin: F64) -> Bool {
 // The player is this far to his right and behind him, and he's this far into an opening step.
 fn stretched(aside: Int, behind: Int, routine: Routine, age: Int) -> Frame {
   var mind = Mind(routine, 75)
-  for _ in 0..age { mind = mind.next(Pull {}, routine) }
+  for _ in 0..age { mind = mind.next(Pull {}, [], routine) }
   hind = Vector { x: F64(aside), y: F64(-behind) }
   Frame {
     show: :gala,

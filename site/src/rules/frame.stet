@@ -98,7 +98,7 @@ pub fn Frame.next(self, input: Input, idea: Routine) -> Frame {
     tick: @tick + 1,
     input,
     pull,
-    mind: @mind.next(pull, idea),
+    mind: @mind.next(pull, input.keys, idea),
     events: [],
   }
 

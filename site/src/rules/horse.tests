@@ -10,7 +10,7 @@ fn danced(routine: Routine, legs: Vector, ticks: Int = 180, spotlight: Vector? =
   for _ in 0..ticks {
     _ = horse.lead(mind, spotlight)
     horse.follow(Input(legs), false)
-    mind = mind.next(Pull {}, routine)
+    mind = mind.next(Pull {}, [], routine)
   }
 
   horse

@@ -41,7 +41,7 @@ test "a crash is foreseen just when playing the routine would have one" {
   set_time_limit(120s)
   routine = repertoire()[each(0..repertoire().size)]
   var mind = Mind(routine, 60)
-  for _ in 0..59 { mind = mind.next(Pull {}, routine) }
+  for _ in 0..59 { mind = mind.next(Pull {}, [], routine) }
 
   var rng = random.new(1)
   for _ in 0..400 {

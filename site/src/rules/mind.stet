@@ -21,8 +21,9 @@ pub type Mind {
   // The ticks since he began this routine's opening step.
   pub readonly age: Size = 0,
   pub readonly pulled_for: Size = 0,
-  // One tug changes his mind once, however long it's held.
-  pub readonly is_tug_spent: Bool = false,
+  // One tug changes his mind once, however long it's held. These keys have been down, and the cloth
+  // pulled, ever since he gave in.
+  pub readonly spent_keys: List<Text> = [],
 }
 
 pub fn Mind.new(routine: Routine, opening_ticks: OpeningTicks) -> Mind {
@@ -30,6 +31,8 @@ pub fn Mind.new(routine: Routine, opening_ticks: OpeningTicks) -> Mind {
 }
 
 pub fn Mind.is_committed(self) -> Bool { @age >= @opening_ticks }
+
+pub fn Mind.is_tug_spent(self) -> Bool { not @spent_keys.is_empty() }
 
 // Whether this is the routine's last tick.
 pub fn Mind.is_finished(self) -> Bool { @age >= @opening_ticks + dance_ticks - 1 }
@@ -45,8 +48,8 @@ pub fn Mind.progress(self) -> F64 {
 }
 
 // A pull toward where he's already going is no argument.
-fn Mind.is_swayed_by(self, pull: Pull) -> Bool {
-  not @is_tug_spent
+fn Mind.is_swayed_by(self, pull: Pull, keys: [Text]) -> Bool {
+  not @spent_keys.any(key => keys.has(key))
     and pull.force >= @pull_needed()
     and instead_of(@routine, pull.direction) != @routine
 }
@@ -63,28 +66,29 @@ pub spec fn may_follow(earlier: Mind, later: Mind, pull: Pull) -> Bool {
     and later.opening_ticks == earlier.opening_ticks
 }
 
-// His mind a tick later. `idea` is the routine that he'll go on to if this one is over.
-pub fn Mind.next(self, pull: Pull, idea: Routine) -> Mind {
+// His mind a tick later. `keys` are the direction keys that are down, and `idea` is the routine
+// that he'll go on to if this one is over.
+pub fn Mind.next(self, pull: Pull, keys: [Text], idea: Routine) -> Mind {
   claim may_follow(self, result, pull)
 
   // He can't be stubborn: a tug that's firm and long enough always works.
-  claim if not @is_finished() and @is_swayed_by(pull) and @pulled_for + 1 >= tug_ticks {
+  claim if not @is_finished() and @is_swayed_by(pull, keys) and @pulled_for + 1 >= tug_ticks {
     result.routine != @routine and result.routine == instead_of(@routine, pull.direction)
   }
 
-  is_tug_spent = @is_tug_spent and pull.force > 0
+  spent_keys = @spent_keys.filter(key => keys.has(key) and pull.force > 0)
   if @is_finished() {
-    return Mind { routine: idea, opening_ticks: @opening_ticks, is_tug_spent }
+    return Mind { routine: idea, opening_ticks: @opening_ticks, spent_keys }
   }
 
-  pulled_for = if @is_swayed_by(pull) { @pulled_for + 1 } else { 0 }
+  pulled_for = if @is_swayed_by(pull, keys) { @pulled_for + 1 } else { 0 }
   if pulled_for < tug_ticks {
-    return Mind { ..self, age: @age + 1, pulled_for, is_tug_spent }
+    return Mind { ..self, age: @age + 1, pulled_for, spent_keys }
   }
 
   Mind {
     routine: instead_of(@routine, pull.direction),
     opening_ticks: @opening_ticks,
-    is_tug_spent: true,
+    spent_keys: keys,
   }
 }

@@ -1,6 +1,9 @@
 fn pulled(start: Mind, force: Int, direction: Direction, ticks: Int) -> Mind {
   var mind = start
-  for _ in 0..ticks { mind = mind.next(Pull { force, direction }, :cancan) }
+  for _ in 0..ticks {
+    mind = mind.next(Pull { force, direction }, ["{direction.name}"], :cancan)
+  }
+
   mind
 }
 
