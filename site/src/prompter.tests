@@ -1,4 +1,5 @@
-import ./rules/horse { Input }
+import ./rules/horse { Horse, Input }
+import ./rules/mind { Mind }
 import ./rules/performance { Performance }
 import ./rules/review { Review }
 import ./rules/vector { Vector }
@@ -38,4 +39,23 @@ test "the prompter's advice is good, even for slow hands" {
 
 test "the prompter doesn't have the player tug him into backing over the milk churn" {
   expect obedient_rehearsal(2).crashes == 0
+}
+
+test "the prompter doesn't advise a tug that walks the player into the milk churn" {
+  horse = Horse(Vector { x: 223.0, y: 376.0 }, -86.0)
+  now = Frame { show: :rehearsal, horse, mind: Mind(:gallop, 150), marks_hit: 2 }
+  obeyed = held_until_he_gives_in(now, "→")
+  expect obeyed.tick == 37 and obeyed.ticks_since_fall(:churn) == 10
+  expect not prompt(now).contains("→")
+}
+
+// The player gives up after ten seconds.
+fn held_until_he_gives_in(start: Frame, key: Str) -> Frame {
+  var now = copy start
+  for _ in 0..600 {
+    now = now.next(obeying(key), :bow)
+    if now.events.any(event => event is :talked_out_of(_)) { break }
+  }
+
+  now
 }
