@@ -1,7 +1,11 @@
+import random
 import ./rules/horse { Horse, Input }
+import ./rules/improvising { outlook }
 import ./rules/mind { Mind }
 import ./rules/performance { Performance }
 import ./rules/review { Review }
+import ./rules/show { Show }
+import ./rules/stage
 import ./rules/vector { Vector }
 
 fn obeying(advice: Str) -> Input {
@@ -58,4 +62,45 @@ fn held_until_he_gives_in(start: Frame, key: Str) -> Frame {
   }
 
   now
+}
+
+// He's near a prop and partway through any opening step, and the player may have wandered.
+fn tight_spot(edit rng: random.Rng) -> Frame {
+  prop = Show.rehearsal.props()[rng.below(2)]
+  place = prop.at + Vector { y: 50.0 + rng.float() * 130.0 }.turned(rng.float() * 360.0)
+  var now = Frame {
+    show: :rehearsal,
+    horse: Horse(stage.kept_within(place, stage.margin), rng.float() * 360.0),
+    mind: Mind(improvising.whim(:cancan, edit rng), 150),
+    marks_hit: rng.below(4),
+  }
+
+  legs = Vector { x: F64(rng.below(3) - 1), y: F64(rng.below(3) - 1) }
+  for _ in 0..rng.below(126) { now = now.next(Input {}, :bow) }
+  for _ in 0..rng.below(25) { now = now.next(Input(legs), :bow) }
+  now
+}
+
+fn cost_of(routine: Routine, now: Frame) -> F64 {
+  outlook(now.horse, routine, now.marks_to_hit(), now.standing_props()).cost
+}
+
+test "he advises the best tug that topples nothing, if it's worth making, or else names the step" (
+  seed: Int,
+) {
+  var rng = random.new(seed)
+  for _ in 0..10 {
+    now = tight_spot(edit rng)
+    shown = now.mind.routine
+    best = Direction.all
+      .filter(tug => held_until_he_gives_in(now, key_for(tug)).falls == now.falls)
+      .map(tug => (key_for(tug), cost_of(routine.instead_of(shown, tug), now)))
+      .min_by(((_, cost)) => cost.to_int_clamped())
+
+    if best is some((key, cost)) and cost_of(shown, now) - cost >= 150.0 {
+      expect prompt(now) == "A {shown.label}? Not here! Hold {key} to tug him out of it."
+    } else {
+      expect prompt(now).contains(": that's a {shown.label}. Get ready")
+    }
+  }
 }
