@@ -81,7 +81,9 @@ fn tight_spot(edit rng: random.Rng) -> Frame {
   now
 }
 
+// After the last mark there's nowhere to go, so no routine is better than another.
 fn cost_of(routine: Routine, now: Frame) -> F64 {
+  if now.next_mark() is none { return 0.0 }
   outlook(now.horse, routine, now.marks_to_hit(), now.standing_props()).cost
 }
 

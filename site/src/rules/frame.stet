@@ -94,7 +94,7 @@ pub fn Frame.next(self, input: Input, idea: Routine) -> Frame {
 
   pull = if @seam.is_split() { Pull {} } else { @horse.pull(input.legs) }
   var later = Frame {
-    ..self,
+    ..copy self,
     tick: @tick + 1,
     input,
     pull,

@@ -4,7 +4,7 @@ import ./frame { Frame }
 import ./horse { Input }
 import ./improvising
 import ./performance { Performance }
-import ./routine { Direction, Routine, instead_of }
+import ./routine { Direction, Routine, dance_ticks, instead_of }
 import ./show { Show }
 import ./vector { Vector }
 
@@ -35,14 +35,35 @@ pub fn input_for(now: Frame) -> Input {
   )
 }
 
-// The tug that would do most good, if the routine that he's showing is a bad one.
+// The tug that would do most good without toppling a prop, if the routine that he's showing is a
+// bad one.
 pub fn tug_to_make(now: Frame) -> Direction? {
   routine = now.mind.routine
   if routine == :cancan or now.next_mark() is none { return none }
 
-  best = try Direction.all.min_by(tug => cost(now, instead_of(routine, tug)).to_int_clamped())
-  saving = cost(now, routine) - cost(now, instead_of(routine, best))
-  if saving >= worthwhile_saving { best } else { none }
+  cost_untugged = cost(now, routine)
+  (best, _) = try Direction.all
+    .map(tug => (tug, cost(now, instead_of(routine, tug))))
+    .sorted_by(((_, cost_tugged)) => cost_tugged.to_int_clamped())
+    .first_where(((tug, cost_tugged)) => {
+      cost_untugged - cost_tugged >= worthwhile_saving and not topples_a_prop(now, tug)
+    })
+
+  best
+}
+
+// Plays the tug until he gives in. If it's too late for this routine, he does that in the next
+// opening step, where he stands still whatever the routine is.
+fn topples_a_prop(now: Frame, tug: Direction) -> Bool {
+  input = Input(legs_for(tug))
+  var later = copy now
+  for _ in now.mind.age..2 * now.mind.opening_ticks + dance_ticks {
+    later = later.next(input, :cancan)
+    if later.events.any(event => event is :toppled(_)) { return true }
+    if later.events.any(event => event is :talked_out_of(_)) { break }
+  }
+
+  false
 }
 
 fn cost(now: Frame, routine: Routine) -> F64 {
