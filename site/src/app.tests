@@ -1,6 +1,7 @@
 import test_tabs { BrowserTab, css, wait }
-import ./helpers { place_of, start, tear_the_costume, transform_of }
+import ./helpers { feet_in, place_of, start, tear_the_costume, transform_of }
 import ./rules/vector { Vector }
+import ./telltales { looks_like }
 
 with test_tabs
 
@@ -36,6 +37,19 @@ test "with two keys down for one direction, letting go of one changes nothing" {
   wait(2s)
   expect place_of(tab, ".partner") == Vector { y: -58.0 }
   expect tab.texts(css(".strain")) == ["The cloth: bunched"]
+}
+
+test "kicking while pressed up against him doesn't hide the shoe that paws the floor" {
+  set_time_limit(120s)
+  tab = start("Gala Night")
+  tab.key_down("up")
+  tab.key_down("space")
+  wait(3650ms)
+  expect looks_like(feet_in(tab, ".partner"), :gallop)
+
+  // This fails if something else is at that point.
+  shoe = tab.bounding_box(css(".partner .right-leg .upper"))
+  tab.point_at(css(".partner .right-leg .upper"), shoe.width * 0.75, shoe.height * 0.4)
 }
 
 test "a mark that's hit stays on the floor, and the next one appears" {
