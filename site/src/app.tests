@@ -1,5 +1,6 @@
 import test_tabs { BrowserTab, css, wait }
 import ./helpers { feet_in, place_of, start, tear_the_costume, transform_of }
+import ./rules/routine { Routine }
 import ./rules/vector { Vector }
 import ./telltales { looks_like }
 
@@ -78,22 +79,50 @@ test "the cloth goes taut, then strains, and then shows each stitch that it has 
 fn obey_the_prompter(tab: BrowserTab) {
   var held = Set<Text>()
   while tab.count(css(".curtain.falling")) == 0 {
-    advice = tab.texts(css(".prompt"))[0]
-    for (word, key) in [
-      ("↑", "up"), ("↓", "down"), ("←", "left"), ("→", "right"), ("Space", "space"),
-    ] {
-      is_wanted =
-        advice.contains(word) and (not advice.contains("Get ready") or advice.contains("early"))
-      if is_wanted and not held.has(key) {
-        tab.key_down(key)
-        held.add(key)
-      } else if not is_wanted and held.has(key) {
-        tab.key_up(key)
-        held.swap_remove(key)
-      }
-    }
-
+    obey(tab, tab.texts(css(".prompt"))[0], edit held)
     wait(250ms)
+  }
+}
+
+fn obey(tab: BrowserTab, advice: Str, edit held: Set<Text>) {
+  for (word, key) in [
+    ("↑", "up"), ("↓", "down"), ("←", "left"), ("→", "right"), ("Space", "space"),
+  ] {
+    is_wanted =
+      advice.contains(word) and (not advice.contains("Get ready") or advice.contains("early"))
+    if is_wanted and not held.has(key) {
+      tab.key_down(key)
+      held.add(key)
+    } else if not is_wanted and held.has(key) {
+      tab.key_up(key)
+      held.swap_remove(key)
+    }
+  }
+}
+
+// An SVG is painted in order. shoes.tests sees that the cloth keeps clear of his shoes.
+fn is_only_cloth_over_his_shoes(tab: BrowserTab) -> Bool {
+  tab.count(css(".leaning:last-child > .left-hoof ~ .partner + .cloth:last-child")) == 1
+}
+
+test "nothing of the player's is drawn over his shoes, in any opening step" {
+  set_time_limit(120s)
+  tab = start("Dress Rehearsal", frame_rate: 4)
+  var unseen: List<Routine> = Routine.all, held = Set<Text>()
+  while not unseen.is_empty() {
+    // The gauge names a routine once its opening step is over.
+    gauge = tab.texts(css(".routine"))[0]
+    unseen.retain(routine => not gauge.starts_with("The {routine.label}:"))
+    is_opening = gauge.starts_with("Opening step")
+    obey(tab, if is_opening { "↑ and Space" } else { tab.texts(css(".prompt"))[0] }, edit held)
+    wait(250ms)
+    expect is_only_cloth_over_his_shoes(tab)
+
+    if tab.count(css(".curtain.falling")) == 1 {
+      obey(tab, "Let go", edit held)
+      tab.click("Pause")
+      tab.click("Start over")
+    }
   }
 }
 
