@@ -23,10 +23,11 @@ pub view Inside(now: Frame) {
       >
         <Floor now={now}/>
       </g>
+      <HindLegs feet={footwork.hind_feet(now)}/>
+      // His feet are all that the player has to go on, so they're drawn over the player's own.
       <g class="partner" transform="translate({point(partner_place(horse))})">
         <FrontLegs feet={footwork.front_feet(now.mind)}/>
       </g>
-      <HindLegs feet={footwork.hind_feet(now)}/>
       <Cloth now={now}/>
     </g>
   </svg>
