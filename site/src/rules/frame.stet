@@ -82,7 +82,7 @@ pub spec fn may_follow(earlier: Frame, later: Frame) -> Bool {
   later.tick == earlier.tick + 1
     and later.show == earlier.show
     and later.pull == felt
-    and mind.may_follow(earlier.mind, later.mind, later.pull)
+    and mind.may_follow(earlier.mind, later.mind, later.pull, later.input.keys)
     and seam.may_follow(earlier.seam, later.seam)
     and later.seam.is_warning() == is_strained
     and (later.mind.is_committed() or stays_put)

@@ -55,21 +55,29 @@ fn Mind.is_swayed_by(self, pull: Pull, keys: [Text]) -> Bool {
 }
 
 // Either he carries on with the same routine, or he starts an opening step from its beginning. He
-// only starts one early after enough pull.
-pub spec fn may_follow(earlier: Mind, later: Mind, pull: Pull) -> Bool {
-  is_enough = pull.force >= earlier.pull_needed()
+// only starts one early after enough pull from a fresh tug, whose keys are then spent for as long
+// as they're held and the cloth is pulled.
+pub spec fn may_follow(earlier: Mind, later: Mind, pull: Pull, keys: [Text]) -> Bool {
+  is_fresh = every key in earlier.spent_keys { not keys.has(key) }
+  is_enough = is_fresh and pull.force >= earlier.pull_needed()
   carries_on = later.age == earlier.age + 1 and later.routine == earlier.routine
   may_start = earlier.is_finished() or (is_enough and earlier.pulled_for + 1 >= tug_ticks)
   counts_pull = later.pulled_for == 0 or (is_enough and later.pulled_for == earlier.pulled_for + 1)
+  gives_in = later.age == 0 and not earlier.is_finished()
+  spends_keys = every key in keys {
+    if gives_in or (earlier.spent_keys.has(key) and pull.force > 0) { later.spent_keys.has(key) }
+  }
+
   (carries_on or (later.age == 0 and may_start))
     and counts_pull
+    and spends_keys
     and later.opening_ticks == earlier.opening_ticks
 }
 
 // His mind a tick later. `keys` are the direction keys that are down, and `idea` is the routine
 // that he'll go on to if this one is over.
 pub fn Mind.next(self, pull: Pull, keys: [Text], idea: Routine) -> Mind {
-  claim may_follow(self, result, pull)
+  claim may_follow(self, result, pull, keys)
 
   // He can't be stubborn: a tug that's firm and long enough always works.
   claim if not @is_finished() and @is_swayed_by(pull, keys) and @pulled_for + 1 >= tug_ticks {

@@ -50,6 +50,42 @@ pub proof fn changes_his_mind_only_under_pull(performance: Performance, tick: In
   pull_count_is_honest(performance, tick - 1)
 }
 
+// Once he has given in, he doesn't again for as long as the player keeps pulling, and holds any one
+// of the keys that were down at the time.
+pub proof fn gives_in_once_to_one_hold(performance: Performance, start: Int, tick: Int, key: Text) {
+  require 1 <= start < tick < performance.frames.size
+  require gives_in_at(performance, start) and keeps_pulling(performance, start, tick, key)
+
+  claim not gives_in_at(performance, tick)
+
+  key_stays_spent(performance, start, tick - 1, key)
+}
+
+// He drops a routine at this tick, before he has danced its two seconds.
+pub spec fn gives_in_at(performance: Performance, tick: Int) -> Bool {
+  require 1 <= tick < performance.frames.size
+
+  (was, now) = (performance.frames[tick - 1].mind, performance.frames[tick].mind)
+  was.age + 1 < was.opening_ticks + 120 and (now.routine != was.routine or now.age == 0)
+}
+
+pub spec fn keeps_pulling(performance: Performance, start: Int, end: Int, key: Text) -> Bool {
+  require 0 <= start and end < performance.frames.size
+
+  every tick in start..=end {
+    performance.frames[tick].input.keys.has(key) and performance.frames[tick].pull.force > 0
+  }
+}
+
+proof fn key_stays_spent(performance: Performance, start: Int, tick: Int, key: Text) {
+  require 1 <= start <= tick < performance.frames.size
+  require gives_in_at(performance, start) and keeps_pulling(performance, start, tick, key)
+
+  claim performance.frames[tick].mind.spent_keys.has(key)
+
+  if tick > start { key_stays_spent(performance, start, tick - 1, key) }
+}
+
 // A pull needs cloth to pull on, is never more than that cloth's stretch, and needs a key that
 // takes the player further from their place. So being dragged is never a pull, and nor is catching
 // up.
