@@ -1,10 +1,29 @@
-import test_tabs { becomes_true, css, role, wait }
+import test_tabs { becomes_true, css, open_tab, role, wait }
 import ../footwork { Feet }
 import ../helpers { feet_in, place_of, start }
 import ../rules/routine { Routine }
 import ../telltales { looks_like }
 
 with test_tabs
+
+// A test's tab takes no notice of opacity, and skips to the end of every animation. So the tests of
+// those read the style sheet, and test/in_sight.py looks at the pixels.
+const style_sheet: Str = embed "stage.css"
+
+// Each property and value that's set by a rule whose selector mentions this.
+fn styles_of(name: Str) -> List<(Text, Text)> {
+  var styles = List<(Text, Text)>()
+  for rule in style_sheet.split('}') {
+    (selector, some(body)) = rule.cut_last('{') else continue
+    if not selector.contains(name) { continue }
+    for declaration in body.split(';') {
+      (property, some(value)) = declaration.cut(':') else continue
+      styles.push((property.trim(), value.trim()))
+    }
+  }
+
+  styles
+}
 
 // These are two common phones, and then every pairing from a zoomed-in laptop to a large window.
 // The layout changes at a width of 832 and a height of 480, and when the window is upright.
@@ -123,6 +142,26 @@ test "in every show, the banner is up just while the cloth is drawn stretched, t
   }
 
   expect stitches != "10" and warnings >= 2
+}
+
+test "the banner is up for the three quarters of a second before the first stitch goes" {
+  tab = start("Matinée")
+  tab.key_down("left")
+  var warned_for = 0ms
+  while tab.texts(css(".tally dd"))[1] == "10" {
+    warned_for = if tab.is_visible(role(:alert)) { warned_for + 50ms } else { 0ms }
+    wait(50ms)
+  }
+
+  expect warned_for == 750ms
+}
+
+test "no style fades, clips or delays the banner, or what it's in" {
+  styles = styles_of(each(".strain-warning", ".news", ".stage"))
+  expect not styles.is_empty()
+  for veil in ["opacity", "filter", "mask", "clip", "animation", "transition"] {
+    expect styles.filter(((property, _)) => property.contains(veil)) == []
+  }
 }
 
 test "the banner is inside the window, with nothing over it, on a screen of any shape" {
