@@ -180,6 +180,28 @@ test "the banner is inside the window, with nothing over it, on a screen of any 
   }
 }
 
+fn milliseconds_in(word: Str) -> F64? {
+  if word.strip_suffix("ms") is some(number) { return number.to_float() }
+  (try word.strip_suffix("s")).to_float().map(seconds => seconds * 1000.0)
+}
+
+test "the curtain has had its time to rise before the first tick is played" {
+  // Both a duration and a delay keep it down.
+  times = styles_of(".curtain")
+    .filter(((property, value)) => property.starts_with("animation") and not value.contains("fall"))
+    .flat_map(((_, value)) => value.split(' ').list().filter_map(milliseconds_in))
+  expect not times.is_empty()
+
+  tab = open_tab("/")
+  tab.press("m")
+  tab.click("Play the Gala Night")
+  always(
+    () => tab.attribute(css(".routine .level"), "style") == "width: 0%;",
+    () => wait(Duration.from_ms(times.sum().to_int_clamped())),
+  )
+  expect tab.texts(css(".routine")) == ["Opening step: watch his feet"]
+}
+
 test "an opening step is seen before its dance, however slow the machine" {
   tab = start("Gala Night", frame_rate: 1)
   var sightings = 0
