@@ -6,10 +6,10 @@ audience's seats, beside what you saw at the time, and read the review.
 
 It's HTML and SVG, written in Stet, whose pages are experimental. It has only been tried in Chromium.
 
-    stet run --watch    # serves it at http://127.0.0.1:8080, and needs Node 22.15 or later
-    stet test           # some of the tests need Chromium
+    stet run --watch     # serves it at http://127.0.0.1:8080, and needs Node 22.15 or later
+    stet test --scripts  # some of the tests need Chromium, and the script needs Python 3.10 too
     stet prove
-    stet release        # writes the site to site/dist
+    stet release         # writes the site to site/dist
 
 ## How to play
 
@@ -20,12 +20,22 @@ It's HTML and SVG, written in Stet, whose pages are experimental. It has only be
 - To **tug**, pull away until the cloth is taut, and hold it for a moment. A tug against a turn or a
   sidestep sends him straight on. Otherwise he wheels your way, or reverses if you pulled back. Once
   he's dancing, it takes a pull that sets off the strain warning. Being dragged doesn't count as a pull.
-  One tug changes his mind once, so let go before you tug again.
-- If you stay in the warning, the seam's ten stitches go one by one, and then the costume splits.
+- One tug changes his mind once. It's over when you stop pulling, or when you've let go of every
+  direction key that was down as he gave in, even if you're holding another by then. So you can roll
+  from ↓ to →, but letting go of half of a diagonal isn't enough. Each key and each touch button counts
+  by itself, so ↓ and S are two keys. The next tug needs the same pull, for the same time.
+- If you stay in the warning, the seam's ten stitches go one by one, and then the costume splits. He
+  dances on for three and a half seconds, and his crashes count.
+- Inside the costume, his shoes are drawn over your hooves and legs wherever they overlap.
 
-A show ends with a bow after the last mark, when its time is up, or soon after a split. There are three
-shows, and the first has a prompter. Each can earn five stars, and your browser keeps your best. In a
-small window, everything on the stage's screen shrinks to fit.
+A show ends with a bow after the last mark, when its time is up, or after a split. There are three
+shows. Each can earn five stars, and your browser keeps your best. In a small window, everything on the
+stage's screen shrinks to fit.
+
+The first show has a **prompter**. He never advises a tug if holding that key, from where you stand until
+Gerald gives in, would knock a prop over. He advises the best of the other tugs if it's worth making,
+and otherwise just names the step. He looks only one routine ahead, and a crash can still happen: about
+one obedient rehearsal in five has one.
 
 ## The rules that it keeps
 
@@ -39,19 +49,21 @@ says what reaches the screen, so each rule also says where its tests take over.
      and no other's, as [telltales.stet](site/src/telltales.stet) describes them.
    - Only tested: the shoes are drawn in that pose in every show, and at one frame a second. They stay
      in the picture and clear of the cloth, with the player up to 1.6 m to one side and 3 m behind him,
-     and no gauge, caption or button covers them in 37 sizes of window, from 320 by 240 up. He then
-     moves as the routine's name says.
-   - After a split he carries on alone, and the player can no longer count on seeing his feet. A player
-     who crowds him can also hide part of a shoe with a hoof.
+     and no gauge, caption or button covers them in 37 sizes of window, from 320 by 240 up. No hoof or
+     hind leg is drawn over them, and the curtain is clear of them by the first tick. He then moves as
+     the routine's name says.
+   - After a split he carries on alone, and the player can no longer count on seeing his feet.
 2. **He changes his mind only under enough pull.**
    - Proved: he never drops a routine unless he has just felt a pull of at least 32 cm for a fifth of a
      second. For as much of that time as he was dancing, the pull was at least 58 cm and the strain
      warning was on. A pull needs an unsplit costume, is never more than the strain, and needs a held
      key that takes the player further from their place. So just being dragged is never one, but once
      such a key is held, the stretch from being dragged counts too.
+   - Proved: once he has given in, he doesn't again for as long as the player keeps pulling, and holds
+     any one of the direction keys that were down at the time.
    - Only tested: working out which way the player is from their place, a pull's exact size and
-     direction, that a fresh tug that's held long enough does sway him, and that the keys and buttons
-     reach the game.
+     direction, that a tug is over once its keys are up, that a fresh one that's held long enough does
+     sway him, and that the keys and buttons reach the game.
 3. **The costume splits only after the strain warning has appeared.**
    - Proved: the costume starts whole, and no stitch goes unless the warning has been on for the last
      three quarters of a second. From the first tick until a split, the warning is on just when the
@@ -59,7 +71,7 @@ says what reaches the screen, so each rule also says where its tests take over.
      player is as Gerald would see it, and assumes that it's within 20 m.
    - Only tested: working out that view from their places on the stage, since the prover can't follow a
      sine, and the 20 m. So is the banner: it's up while the warning is on, in every show, even at one
-     frame a second, and fits those same windows.
+     frame a second, it fits those same windows, and its words can be made out.
 4. **The replay uses exactly the recorded positions.**
    - Proved, partly in [performance.stet](site/src/rules/performance.stet) and
      [replay.stet](site/src/rules/replay.stet): each tick adds one frame to the recording, in its place,
@@ -72,22 +84,11 @@ Everything else is tested and not proved: movement, marks, crashes, the review, 
 pausing, touch, saved stars, and that each show can earn five stars. None of the four rules rests on a
 check at run time.
 
-No test sees colors, opacity or how long a CSS animation takes. So look for yourself if you restyle the
-banner or the shoes, or slow the curtain, which has to be up within a second. The tests play the sound
-in Chromium, but nobody has listened to it.
-
-## Questions for the owner
-
-1. **Should a second tug count if the player never lets go?** It doesn't. Rolling from ↓ to → keeps the
-   first tug going, so he ignores the second, and the cloth may tear. It could count whenever the
-   direction changes, but then a sloppy diagonal could change his mind twice.
-2. **Should the curtain come down at once after a split?** He dances on for three and a half seconds,
-   often out of the player's sight, and the review counts his crashes.
-3. **Should his shoes be drawn over the player's hooves?** They're under them, so kicking while pressed
-   up against him hides about half of a shoe at times.
-4. **Should obeying the prompter always be safe?** It looks one routine ahead, and assumes that the player
-   keeps their place. About one obedient rehearsal in five has a crash, as when he's boxed in, or a
-   tug walks the player into a prop.
+Stet's test tabs see no colors, opacity or CSS timing. So two tests read screens/stage.css, for a faded
+banner or a slow curtain, and [in_sight.py](test/in_sight.py) looks at the built page's pixels, in one
+size of window: his shoes at the gala's first tick, and the banner for the 45 ticks before the matinée's
+first stitch goes. Look for yourself if you restyle anything else. The tests play the sound in Chromium,
+but nobody has listened to it.
 
 ## The code
 
