@@ -37,6 +37,40 @@ Gerald gives in, would knock a prop over. He advises the best of the other tugs 
 and otherwise just names the step. He looks only one routine ahead, and a crash can still happen: about
 one obedient rehearsal in five has one.
 
+## The director's notes
+
+The replay's screen has a note for each opening step that he began before any split, with its time, its
+routine and how it went. A step that begins on the very tick of the split gets none.
+
+- **Danced** gives the percentage of its 120 ticks that you were in step, rounded down. It takes 80 ticks.
+- **Fumbled** adds the cause, and the crib's keys. A tick that's over 30 cm from your place is "too far
+  behind", "too close", "too far left" or "too far right", by the larger distance, and lengthwise on a tie.
+  Any other that's out of step is "no kick" or "stray kick". The note gives the commonest cause, and on a
+  tie the one that came first.
+- **Talked out of** says what he changed to, and **cut short** says whether by the split or the clock.
+
+Choosing a note plays the replay from its first tick, and scrolls to the picture if that's out of sight.
+The note for the moment on screen is marked, and the last one stays marked after a split. The notes
+scroll in a box of their own, which in a narrow window comes after the review. If no routine was finished,
+the review says so in words.
+
+## Retakes
+
+**Take it from here** puts you back at the first tick of a note's opening step, with everything as it was.
+
+- The game stands still for a count-in of two seconds, with the curtain up. Keys that are held by its end
+  count from the next tick, even if they went down before it began. A pause starts the count again, and
+  lets go of the keys as any pause does. On a very slow machine the count slows down, as the game does.
+- The show then goes on to its end. Given the same keys, Gerald has the same ideas.
+- The stage and the review say that it's a retake. Its stars are shown, but never saved.
+- **R** starts the same retake again, on its stage or its pause screen, and does nothing anywhere else. The
+  pause screen has a button for that, and **Back to the notes**, which returns to the performance that the
+  retake came from, with its replay stopped where you left it.
+- A finished retake has its own replay, review and notes, for the old part and then the new. They take the
+  place of the ones that it came from. That replay opens where the retake began, and any of its notes can
+  be retaken in turn.
+- **Start over** and **Go on again** begin a fresh show, whose stars count.
+
 ## The rules that it keeps
 
 The proofs cover every performance, whatever keys are held. Most are stated in
