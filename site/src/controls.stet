@@ -7,7 +7,7 @@ pub table Control | label: Str | symbol: Str {
   left            | "Left"     | "←"
   back            | "Back"     | "↓"
   right           | "Right"    | "→"
-  kick            | "Kick"     | "Space"
+  kick            | "Kick"     | "Kick"
 }
 
 // These are physical keys, so WASD is in the same place on any layout.

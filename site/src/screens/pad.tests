@@ -23,7 +23,7 @@ test "a button is released even if the pointer has slid off it" {
   tab.hover("Kick")
   tab.pointer_down()
   tab.point_at("Kick", 500.0, -300.0)
-  expect tab.texts(css(".pad [aria-pressed=true]")) == ["Space"]
+  expect tab.texts(css(".pad [aria-pressed=true]")) == ["Kick"]
   tab.pointer_up()
   expect tab.count(css(".pad [aria-pressed=true]")) == 0
 }
