@@ -37,7 +37,13 @@ fn headline(review: Review) -> Text {
 }
 
 fn story(review: Review) -> Text {
-  dancing = "The animal danced {review.danced} of {review.routines.with_noun("routine")} in step, and found {review.marks_hit} of its {review.marks} marks."
+  routines = if review.routines == 0 {
+    "didn't finish a single routine"
+  } else {
+    "danced {review.danced} of {review.routines.with_noun("routine")} in step"
+  }
+
+  dancing = "The animal {routines}, and found {review.marks_hit} of its {review.marks} marks."
   incidents = "Our critic counted {review.tugs.with_noun("change of mind", "changes of mind")} and {review.crashes.with_noun("crash", "crashes")}."
   finale = match review.ending {
     some(:bowed) => "Roses were thrown."

@@ -125,6 +125,14 @@ test "the review reports what happened" {
   expect tab.has_text(css(".story"), "counted 1 change of mind and 0 crashes")
 }
 
+test "the review says in words that no routine was finished" {
+  tab = start("Matinée", frame_rate: 4)
+  tear_the_costume(tab)
+  expect tab.texts(css(".story")) == [
+    "The animal didn't finish a single routine, and found 0 of its 5 marks. Our critic counted 1 change of mind and 0 crashes. Several children will need it explained.",
+  ]
+}
+
 test "a highlight plays from just before its moment" {
   tab = short_disaster()
   tab.click("Pause the replay")
