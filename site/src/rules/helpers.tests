@@ -19,3 +19,22 @@ pub fn ragged_performance(show: Show, seed: Int) -> Performance {
 
   performance
 }
+
+// A key that's down from one tick to another, and counts in both.
+pub data Hold { key: Text, from: Int = 1, to: Int = 1_000_000 }
+
+// Plays on to the end, with these arrow keys and Space.
+pub fn played_out(take performance: Performance, holds: [Hold]) -> Performance {
+  while not performance.is_over() {
+    tick = performance.now().tick + 1
+    keys = holds.filter(hold => hold.from <= tick <= hold.to).map(hold => hold.key)
+    legs = Vector { x: axis(keys, "←", "→"), y: axis(keys, "↓", "↑") }
+    performance.advance(Input(legs, is_kicking: keys.has("Space")))
+  }
+
+  performance
+}
+
+fn axis(keys: [Text], negative: Str, positive: Str) -> F64 {
+  F64(keys.count(key => key == positive) - keys.count(key => key == negative))
+}

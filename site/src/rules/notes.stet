@@ -1,0 +1,85 @@
+// What the director makes of a recording: a note for each opening step that was begun before any
+// split.
+import ./frame { Event, Frame }
+import ./horse { step_tolerance }
+import ./routine { Routine, dance_ticks }
+
+// Why the back half is out of step.
+pub table Cause | label: Str {
+  behind        | "too far behind"
+  close         | "too close"
+  left          | "too far left"
+  right         | "too far right"
+  no_kick       | "no kick"
+  stray_kick    | "stray kick"
+}
+
+pub type Outcome =
+  | danced(percent: Int)
+  | fumbled(percent: Int, cause: Cause)
+  | talked_out_of(instead: Routine)
+  | cut_short_by_split
+  | cut_short_by_clock
+
+// `tick` is the opening step's first.
+pub data Note { key tick: Int, routine: Routine, outcome: Outcome }
+
+// The notes on a show that's over. They're taken from the same events that the critic counts.
+pub fn notes_on(frames: [Frame]) -> List<Note> {
+  var notes = List<Note>()
+  for now in frames {
+    for event in now.events {
+      if note_for(frames, now, event) is some(note) { notes.push(note) }
+    }
+  }
+
+  // No event ends a routine that's cut short.
+  last_whole = frames.last_where(now => not now.seam.is_split()) else panic("a show starts whole")
+  has_split = last_whole.tick < frames.size - 1
+  unfinished =
+    note_on(last_whole, if has_split { :cut_short_by_split } else { :cut_short_by_clock })
+  if notes.last()?.tick != unfinished.tick { notes.push(unfinished) }
+  notes
+}
+
+// The note that's for this tick. The last one lasts to the end, even after a split.
+pub fn note_at(notes: [Note], tick: Int) -> read Note? {
+  notes.last_where(note => note.tick <= tick)
+}
+
+// The note on the routine that this event ends, if it ends one.
+fn note_for(frames: [Frame], now: Frame, event: Event) -> Note? {
+  percent = now.ticks_in_step * 100 / dance_ticks
+  match event {
+    :danced(_) => note_on(now, :danced(percent))
+    :fumbled(_) => {
+      dance = frames[now.tick + 1 - dance_ticks..=now.tick]
+      note_on(now, :fumbled(percent, commonest(dance.filter_map(cause_at))))
+    }
+    :talked_out_of(_) => note_on(frames[now.tick - 1], :talked_out_of(now.mind.routine))
+    else => none
+  }
+}
+
+fn note_on(now: Frame, outcome: Outcome) -> Note {
+  Note { tick: now.tick - now.mind.age, routine: now.mind.routine, outcome }
+}
+
+fn cause_at(now: Frame) -> Cause? {
+  if now.horse.is_in_step(now.mind) { return none }
+
+  offset = now.horse.offset()
+  if offset.length() <= step_tolerance {
+    if now.mind.routine == :cancan { :no_kick } else { :stray_kick }
+  } else if offset.y.abs() >= offset.x.abs() {
+    if offset.y < 0.0 { :behind } else { :close }
+  } else {
+    if offset.x < 0.0 { :left } else { :right }
+  }
+}
+
+// On a tie, it's the one that came first.
+fn commonest(causes: [Cause]) -> Cause {
+  causes.min_by(cause => -causes.count(other => other == cause))
+    else panic("a fumble has ticks that are out of step")
+}
