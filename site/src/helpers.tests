@@ -46,3 +46,12 @@ pub fn tear_the_costume(tab: BrowserTab) {
   expect becomes_true(30s, () => tab.is_visible("What the audience saw"))
   tab.key_up("left")
 }
+
+pub fn wait_for_the_replay(tab: BrowserTab) {
+  expect becomes_true(120s, () => tab.count(css(".seats")) == 1)
+}
+
+// A part of the director's note with this number, counting from 1.
+pub fn in_note(number: Int, selector: Str) -> Text {
+  css(".notepad li:nth-child({number}) {selector}")
+}

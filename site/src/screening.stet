@@ -1,19 +1,25 @@
 // The replay that's being watched.
 import ./commentary
 import ./metronome { Metronome }
+import ./rules/notes { Note, note_at, notes_on }
 import ./rules/performance { Performance }
 import ./rules/replay { Replay }
 import ./sound/speaker
 
 pub var film = Replay(Performance(:rehearsal, 0))
 pub var highlights = List<commentary.Highlight>()
+pub var notes = List<Note>()
 pub var is_playing = false
 
 pub live recent_event = commentary.recent_event(@film.frames, @film.tick)
 
+// A note is known by its first tick.
+pub live current_note = note_at(@notes, @film.tick)?.tick
+
 pub fn open(performance: Performance) {
   @film = Replay(performance)
   @highlights = commentary.highlights(performance.frames)
+  @notes = notes_on(performance.frames)
   @is_playing = true
 }
 

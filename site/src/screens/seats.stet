@@ -9,6 +9,7 @@ import ../screening
 import ./gauges { clock_time }
 import ./mute { MuteButton }
 import ./newspaper { Newspaper }
+import ./notepad { Notepad }
 
 // A highlight starts this long before the moment itself.
 const lead_in = 90
@@ -24,7 +25,7 @@ pub view Seats() {
           if screening.recent_event is some(event) { {commentary.as_seen(event)} }
         </p>
       </header>
-      <div class="screen"><Theater now={@now} latest={screening.recent_event}/></div>
+      <div class="screen" id="screen"><Theater now={@now} latest={screening.recent_event}/></div>
       <Transport/>
       <Highlights/>
     </section>
@@ -36,7 +37,14 @@ pub view Seats() {
         <button on.click={game.leave()}>"Choose a show"</button>
       </div>
     </aside>
+    <Notepad on.choose={watch_from(value)}/>
   </div>
+}
+
+// On a phone, the notes are a long way below the picture.
+fn watch_from(tick: Int) {
+  screening.play_from(tick)
+  Window.scroll_into_view("screen")
 }
 
 view Highlights() {

@@ -1,0 +1,46 @@
+// The director's notes, beside the replay.
+import ../prompter
+import ../rules/notes { Note, Outcome }
+import ../rules/routine { ticks_per_second }
+import ../screening
+import ./gauges { clock_time }
+
+// `on.choose` sends the first tick of the note that's chosen.
+pub view Notepad(on.choose: Int) {
+  <section class="notepad" aria-labelledby="notes-title">
+    <h2 id="notes-title">"The director's notes"</h2>
+    <ol>
+      for note in screening.notes {
+        <li aria-current={note.tick == screening.current_note}>
+          <button class="plain note" on.click={on.choose(note.tick)}>
+            <span class="time">"{clock_time(note.tick / ticks_per_second)} "</span>
+            <b>"{note.routine.label} "</b>
+            <span
+              class="outcome"
+              class.danced={note.outcome is :danced(_)}
+              class.fumbled={note.outcome is :fumbled(_, _)}
+            >
+              {how_it_went(note.outcome)}
+              if note.outcome is :fumbled(_, _) {
+                ": "
+                <span class="answer">{prompter.answer_to(note.routine)}</span>
+              }
+            </span>
+          </button>
+        </li>
+      }
+    </ol>
+  </section>
+}
+
+fn how_it_went(outcome: Outcome) -> Text {
+  match outcome {
+    :danced(percent) => "Danced, {percent}% in step"
+    :fumbled(percent, cause) => "Fumbled, {percent}% in step, {cause.label}"
+    :talked_out_of(instead) => "Talked out of, to a {instead.label}"
+    :cut_short_by_split => "Cut short by the split"
+    :cut_short_by_clock => "Cut short by the clock"
+  }
+}
+
+expect how_it_went(:cut_short_by_clock) == "Cut short by the clock"

@@ -1,0 +1,133 @@
+import test_tabs { BrowserTab, css, wait }
+import ../helpers { in_note, place_of, start, tear_the_costume, wait_for_the_replay }
+
+with test_tabs
+
+fn marked(tab: BrowserTab) -> List<Text> { tab.texts(css("[aria-current=true] .time")) }
+
+// The simulated browser doesn't capitalize a routine's name, as Chromium does.
+fn notes_in(tab: BrowserTab) -> List<Text> {
+  tab.texts(css(".note")).map(note => note.lower_ascii())
+}
+
+test "a fumble's note has its time, routine, percentage, cause and keys" {
+  set_time_limit(120s)
+  tab = start("Dress Rehearsal", frame_rate: 4)
+  wait(14s)
+  tear_the_costume(tab)
+  expect notes_in(tab)[..3] == [
+    "0:00 trot fumbled, 20% in step, too far behind: hold ↑",
+    "0:04 cancan fumbled, 0% in step, no kick: hold space",
+    "0:09 left sidestep fumbled, 23% in step, too far right: hold ←",
+  ]
+}
+
+test "a routine that's danced needs no advice" {
+  tab = start("Gala Night", frame_rate: 4)
+  tab.key_down("space")
+  wait(4s)
+  tear_the_costume(tab)
+  expect notes_in(tab)[0] == "0:00 cancan danced, 100% in step"
+}
+
+test "a note says what he changed to, and what cut him short" {
+  tab = start("Matinée", frame_rate: 4)
+  tear_the_costume(tab)
+  expect notes_in(tab)
+    == ["0:00 trot talked out of, to a left wheel", "0:00 left wheel cut short by the split"]
+}
+
+test "choosing a note plays from its first tick, and the mark follows the replay" {
+  set_time_limit(120s)
+  tab = start("Dress Rehearsal", frame_rate: 4)
+  wait(10s)
+  tear_the_costume(tab)
+  tab.click("Pause the replay")
+  expect marked(tab) == ["0:00"]
+
+  match each("mouse", "enter", "space") {
+    "mouse" => tab.click(in_note(2, ".note"))
+    key => tab.press_in(in_note(2, ".note"), key)
+  }
+
+  expect tab.value("Place in the replay") == "270" and marked(tab) == ["0:04"]
+  wait(5s)
+  expect marked(tab) == ["0:09"]
+
+  tab.click("Pause the replay")
+  for (tick, time) in [(539, "0:04"), (540, "0:09"), (269, "0:00")] {
+    tab.type("Place in the replay", "{tick}")
+    expect marked(tab) == [time]
+  }
+}
+
+// Keeps behind him for the gala's 100 seconds, and tugs him out of some of his first steps. Each
+// step of a test is slow in Chromium, so it looks only every three quarters of a second.
+fn play_a_long_gala() -> BrowserTab {
+  tab = start("Gala Night", frame_rate: 4)
+  var tugs = 0, held = List<Text>()
+  for _ in 0..133 {
+    partner = place_of(tab, ".partner")
+    var keys = List<Text>()
+    if partner.x.abs() > 25.0 {
+      keys.push(if partner.x < 0.0 { "left" } else { "right" })
+    }
+
+    if partner.y < -115.0 { keys.push("up") }
+    if tugs < 20 and keys.is_empty() and tab.has_text(css(".routine"), "Opening step") {
+      keys.push(if tugs % 2 == 0 { "left" } else { "right" })
+      tugs += 1
+    }
+
+    for key in held.filter(key => not keys.has(key)) { tab.key_up(key) }
+    for key in keys.filter(key => not held.has(key)) { tab.key_down(key) }
+    held = keys
+    wait(750ms)
+  }
+
+  for key in held { tab.key_up(key) }
+  wait_for_the_replay(tab)
+  tab.click("Pause the replay")
+  tab
+}
+
+fn is_in_window(tab: BrowserTab, target: Str, width: Int, height: Int) -> Bool {
+  box = tab.bounding_box(target)
+  box.x >= 0.0
+    and box.x + box.width <= F64(width)
+    and box.y >= -0.5
+    and box.y + box.height <= F64(height) + 0.5
+}
+
+test "forty notes leave the picture and the review alone, and the last can be reached" {
+  set_time_limit(5m)
+  tab = play_a_long_gala()
+  count = tab.count(css(".note"))
+  expect count >= 40 and tab.is_visible("★ Stay in one piece")
+  last = in_note(count, ".note")
+  last_time = tab.texts(in_note(count, ".time"))
+
+  // The pictures were this wide before there were any notes.
+  for (width, height, picture_width) in [(390, 800, 366.0), (800, 390, 768.0), (1280, 800, 888.0)] {
+    tab.resize(width, height)
+    picture = tab.bounding_box(css(".screen"))
+    expect picture.width == picture_width and picture.height == picture_width * 9.0 / 16.0
+    expect not tab.overflows_horizontally(css("html, .notepad ol, .notepad li, .note"))
+    expect tab.bounding_box(css(".newspaper")).y < tab.bounding_box(css(".notepad")).y
+
+    tab.type("Place in the replay", "0")
+    tab.focus("Choose a show")
+    for _ in 0..count { tab.press("tab") }
+    expect tab.is_focused(last) and is_in_window(tab, last, width, height)
+    tab.press("enter")
+    expect marked(tab) == last_time
+
+    // Choosing a note has brought the picture back into sight.
+    chosen = tab.bounding_box(css(".screen"))
+    expect 0.0 < chosen.y + chosen.height / 4.0 and chosen.y + chosen.height * 0.75 < F64(height)
+
+    tab.type("Place in the replay", "0")
+    tab.tap(last)
+    expect marked(tab) == last_time
+  }
+}
