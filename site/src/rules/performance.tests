@@ -1,4 +1,6 @@
 import random
+import ./helpers { Hold, played_out, ragged_performance }
+import ./notes { Note, notes_on }
 import ./vector { Vector }
 
 const left = Vector { x: -1.0 }
@@ -94,4 +96,50 @@ test "he gives in just when a fresh tug has been firm for 12 ticks" (show: Show,
       firm_for = 0
     }
   }
+}
+
+// Plays on to the end, with the keys that were held in an earlier performance.
+fn as_before(take performance: Performance, earlier: Performance) -> Performance {
+  for now in earlier.frames[performance.frames.size..] { performance.advance(now.input) }
+  performance
+}
+
+test "with the same keys, a retake is the same show, and so is a retake of that" (
+  show: Show,
+  seed: Int,
+  picks: (u8, u8),
+) {
+  original = ragged_performance(show, seed)
+  notes = notes_on(original.frames)
+  var latest = copy original
+  for pick in [picks.0, picks.1] {
+    tick = notes[Int(pick) % notes.size].tick
+    retake = latest.retake(tick)
+    expect retake.frames == original.frames[..=tick]
+
+    latest = as_before(retake, original)
+    expect latest.frames == original.frames and latest.is_over() and latest.retaken_at == tick
+  }
+}
+
+test "a retake of the rehearsal's cancan begins under strain, just as it was" {
+  original = played_out(Performance(:rehearsal, 0), [])
+  retake = original.retake(270)
+  now = retake.now()
+  expect (now.tick, now.marks_hit, now.seam.stitches, now.seam.warned_for) == (270, 1, 10, 44)
+
+  frames = played_out(retake, []).frames
+  expect frames.find_where(moment => moment.seam.stitches == 9) == 272
+  expect frames == original.frames
+}
+
+test "a fumbled gallop can be put right, and the cancan before it stays as it was" {
+  holds = [Hold { key: "Space", to: 194 }, Hold { key: "↑", from: 290, to: 389 }]
+  original = played_out(Performance(:gala, 0), holds)
+  retake = played_out(original.retake(195), [Hold { key: "↑", from: 270, to: 389 }])
+  expect retake.frames[..=195] == original.frames[..=195]
+  expect notes_on(retake.frames)[..2] == [
+    Note { tick: 0, routine: :cancan, outcome: :danced(100) },
+    Note { tick: 195, routine: :gallop, outcome: :danced(100) },
+  ]
 }
