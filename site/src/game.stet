@@ -3,7 +3,7 @@ import ./commentary
 import ./controls
 import ./metronome { Metronome }
 import ./rules/performance { Performance }
-import ./rules/review { Review }
+import ./rules/routine { ticks_per_second }
 import ./rules/show { Show }
 import ./scrapbook
 import ./screening
@@ -12,18 +12,30 @@ import ./sound/speaker
 pub type Scene = foyer | stage | seats
 
 const curtain_time = 1s
+const count_in_ticks = 2 * ticks_per_second
 
 pub var scene = Scene.foyer
 pub var is_paused = false
 pub var attempt = 0
 var performance = Performance(:rehearsal, 0)
-pub var verdict: Review? = none
+
+// A retake stands still for this many more ticks. They're the metronome's, so a stall can't use
+// them up unseen.
+pub var count_in = 0
 
 pub live now = @performance.now()
 pub live recent_event = commentary.recent_event(@performance.frames, @now.tick)
+pub live is_retake = @performance.retaken_at is not none
+pub live is_over = @count_in == 0 and @performance.is_over()
 
-pub fn begin(show: Show) {
-  @performance = Performance(show, Random.below(1_000_000_000))
+pub fn begin(show: Show) { go_on(Performance(show, Random.below(1_000_000_000))) }
+
+// Goes back to a tick of the performance whose notes were last shown.
+pub fn retake(tick: Int) { go_on(screening.performance.retake(tick)) }
+
+fn go_on(take performance: Performance) {
+  @performance = performance
+  @count_in = if @is_retake { count_in_ticks } else { 0 }
   @attempt += 1
   @scene = :stage
   @is_paused = false
@@ -39,6 +51,7 @@ pub fn leave() {
 
 pub fn pause() {
   @is_paused = @scene == :stage
+  if @count_in > 0 { @count_in = count_in_ticks }
   controls.release_all()
 }
 
@@ -56,29 +69,26 @@ task perform {
   run while @scene == :stage and not @is_paused
   restart on @attempt
 
-  if @now.tick == 0 { await sleep(curtain_time) }
+  if @now.tick == 0 and not @is_retake { await sleep(curtain_time) }
   var metronome = Metronome(await Window.next_frame())
-  while not @performance.is_over() {
+  while not @is_over {
     time = await Window.next_frame()
     advance(metronome.ticks_until(time))
   }
 
   // The player may leave while the curtain falls, so the stars are saved first.
-  write_review()
+  scrapbook.paste_in(@performance)
   await sleep(curtain_time)
   take_seats()
 }
 
 fn advance(ticks: Int) {
-  recorded = @performance.frames.size
-  for _ in 0..ticks { @performance.advance(controls.input) }
-  speaker.play(@performance.frames[recorded..], :in_costume)
-}
+  counted = min(ticks, @count_in)
+  @count_in -= counted
 
-fn write_review() {
-  review = Review(@performance.frames)
-  @verdict = review
-  scrapbook.paste_in(@now.show, review.stars())
+  recorded = @performance.frames.size
+  for _ in counted..ticks { @performance.advance(controls.input) }
+  speaker.play(@performance.frames[recorded..], :in_costume)
 }
 
 fn take_seats() {

@@ -55,3 +55,10 @@ pub fn wait_for_the_replay(tab: BrowserTab) {
 pub fn in_note(number: Int, selector: Str) -> Text {
   css(".notepad li:nth-child({number}) {selector}")
 }
+
+// The simulated browser doesn't capitalize a routine's name, as Chromium does.
+pub fn notes_in(tab: BrowserTab) -> List<Text> {
+  tab.texts(css(".note")).map(note => note.lower_ascii())
+}
+
+pub fn retake_note(tab: BrowserTab, number: Int) { tab.click(in_note(number, ".again")) }

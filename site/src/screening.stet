@@ -1,26 +1,29 @@
 // The replay that's being watched.
 import ./commentary
 import ./metronome { Metronome }
-import ./rules/notes { Note, note_at, notes_on }
+import ./rules/notes { note_at, notes_on }
 import ./rules/performance { Performance }
 import ./rules/replay { Replay }
+import ./rules/review { Review }
 import ./sound/speaker
 
-pub var film = Replay(Performance(:rehearsal, 0))
-pub var highlights = List<commentary.Highlight>()
-pub var notes = List<Note>()
+// It stays here, untouched, while a retake of it is on stage.
+pub var performance = Performance(:rehearsal, 0)
+pub var film = Replay(@performance)
 pub var is_playing = false
 
+pub live review = Review(@performance.frames)
+pub live notes = notes_on(@performance.frames)
+pub live highlights = commentary.highlights(@performance.frames)
 pub live recent_event = commentary.recent_event(@film.frames, @film.tick)
 
 // A note is known by its first tick.
 pub live current_note = note_at(@notes, @film.tick)?.tick
 
 pub fn open(performance: Performance) {
+  @performance = performance
   @film = Replay(performance)
-  @highlights = commentary.highlights(performance.frames)
-  @notes = notes_on(performance.frames)
-  @is_playing = true
+  play_from(performance.retaken_at else 0)
 }
 
 pub fn stop() { @is_playing = false }

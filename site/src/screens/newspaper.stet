@@ -1,11 +1,14 @@
 // The next morning's review.
 import ../rules/review { Merit, Review }
 
-pub view Newspaper(review: Review) {
+pub view Newspaper(review: Review, is_retake: Bool) {
   <article class="newspaper">
     <p class="masthead">"The Morning Nosebag"</p>
     <h2>{headline(review)}</h2>
     <p class="verdict"><Stars count={review.stars()}/></p>
+    if is_retake {
+      <p class="retake">"This was a retake, so its stars aren't saved."</p>
+    }
     <p class="story">{story(review)}</p>
     <ul>
       for merit in Merit.all {

@@ -10,6 +10,7 @@ li[aria-current="true"] { position: sticky; z-index: 1; inset-block: 0; backgrou
 
 .note { display: grid; flex: 1; grid-template-columns: 2.2rem 7.5rem minmax(0, 1fr); gap: 0 0.5rem; align-items: center; align-self: stretch; min-width: 0; padding: 0.3rem 0 0.3rem 0.8rem; line-height: 1.25; text-align: start; white-space: normal; outline-offset: -2px }
 .note:hover b { text-decoration: underline }
+.again { flex: none }
 .time { color: var(--faded); font-variant-numeric: tabular-nums }
 b::first-letter { text-transform: uppercase }
 .outcome { color: var(--faded) }
@@ -22,7 +23,8 @@ b::first-letter { text-transform: uppercase }
 }
 
 @media (width < 42rem) {
-  .notepad { --note-height: 4rem }
+  .notepad { --note-height: 4.25rem }
   .note { grid-template-columns: 2.2rem minmax(0, 1fr); align-content: center }
   .outcome { grid-column: 1 / -1 }
+  .again { width: 5.5rem; min-height: 2.75rem; line-height: 1.15; white-space: normal }
 }

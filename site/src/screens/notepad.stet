@@ -5,15 +5,17 @@ import ../rules/routine { ticks_per_second }
 import ../screening
 import ./gauges { clock_time }
 
-// `on.choose` sends the first tick of the note that's chosen.
-pub view Notepad(on.choose: Int) {
+// Both handlers send a note's first tick.
+pub view Notepad(on.choose: Int, on.retake: Int) {
   <section class="notepad" aria-labelledby="notes-title">
     <h2 id="notes-title">"The director's notes"</h2>
     <ol>
       for note in screening.notes {
+        time = clock_time(note.tick / ticks_per_second)
+
         <li aria-current={note.tick == screening.current_note}>
           <button class="plain note" on.click={on.choose(note.tick)}>
-            <span class="time">"{clock_time(note.tick / ticks_per_second)} "</span>
+            <span class="time">"{time} "</span>
             <b>"{note.routine.label} "</b>
             <span
               class="outcome"
@@ -26,6 +28,13 @@ pub view Notepad(on.choose: Int) {
                 <span class="answer">{prompter.answer_to(note.routine)}</span>
               }
             </span>
+          </button>
+          <button
+            class="small again"
+            aria-label="Take it from here: {time}, {note.routine.label}"
+            on.click={on.retake(note.tick)}
+          >
+            "Take it from here"
           </button>
         </li>
       }

@@ -1,14 +1,9 @@
 import test_tabs { BrowserTab, css, wait }
-import ../helpers { in_note, place_of, start, tear_the_costume, wait_for_the_replay }
+import ../helpers { in_note, notes_in, place_of, start, tear_the_costume, wait_for_the_replay }
 
 with test_tabs
 
 fn marked(tab: BrowserTab) -> List<Text> { tab.texts(css("[aria-current=true] .time")) }
-
-// The simulated browser doesn't capitalize a routine's name, as Chromium does.
-fn notes_in(tab: BrowserTab) -> List<Text> {
-  tab.texts(css(".note")).map(note => note.lower_ascii())
-}
 
 test "a fumble's note has its time, routine, percentage, cause and keys" {
   set_time_limit(120s)
@@ -104,7 +99,7 @@ test "forty notes leave the picture and the review alone, and the last can be re
   tab = play_a_long_gala()
   count = tab.count(css(".note"))
   expect count >= 40 and tab.is_visible("★ Stay in one piece")
-  last = in_note(count, ".note")
+  (last, retake) = (in_note(count, ".note"), in_note(count, ".again"))
   last_time = tab.texts(in_note(count, ".time"))
 
   // The pictures were this wide before there were any notes.
@@ -117,7 +112,7 @@ test "forty notes leave the picture and the review alone, and the last can be re
 
     tab.type("Place in the replay", "0")
     tab.focus("Choose a show")
-    for _ in 0..count { tab.press("tab") }
+    for _ in 1..count * 2 { tab.press("tab") }
     expect tab.is_focused(last) and is_in_window(tab, last, width, height)
     tab.press("enter")
     expect marked(tab) == last_time
@@ -129,5 +124,10 @@ test "forty notes leave the picture and the review alone, and the last can be re
     tab.type("Place in the replay", "0")
     tab.tap(last)
     expect marked(tab) == last_time
+
+    tab.press("tab")
+    expect tab.is_focused(retake) and is_in_window(tab, retake, width, height)
+    box = tab.bounding_box(retake)
+    tab.point_at(retake, box.width / 2.0, box.height / 2.0)  // This fails if it's covered.
   }
 }

@@ -31,13 +31,16 @@ pub view Seats() {
     </section>
     <aside>
       <figure><figcaption>"What you saw"</figcaption><Inside now={@now}/></figure>
-      if game.verdict is some(review) { <Newspaper review={review}/> }
+      <Newspaper
+        review={screening.review}
+        is_retake={screening.performance.retaken_at is not none}
+      />
       <div class="row">
         <button class="primary" on.click={game.begin(@now.show)}>"Go on again"</button>
         <button on.click={game.leave()}>"Choose a show"</button>
       </div>
     </aside>
-    <Notepad on.choose={watch_from(value)}/>
+    <Notepad on.choose={watch_from(value)} on.retake={game.retake(value)}/>
   </div>
 }
 

@@ -42,6 +42,10 @@ aside { grid-area: crib; justify-self: end; padding-top: 1vh }
 }
 .prompt small { display: block; color: #8c1410; font: 0.65rem / 1.6 var(--font-sans); letter-spacing: 0.15em; text-transform: uppercase }
 
+/* It goes below the player's own hooves, where there's nothing to read. */
+.retake { grid-area: floor; place-self: end center; margin: 0 0 0.15rem; padding: 0.15rem 0.9rem; border: 1px solid var(--gold); border-radius: 2rem; background: var(--night); color: var(--gold); font: bold 1rem / 1.2 var(--font-heading); font-variant-numeric: lining-nums; white-space: nowrap }
+.retake.counting { background: var(--gold); color: var(--night); font-size: clamp(1rem, 3.5dvh, 1.75rem) }
+
 .curtain {
   position: absolute;
   inset: 0;

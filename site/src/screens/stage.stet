@@ -4,6 +4,7 @@ import ../commentary
 import ../game
 import ../inside/costume { Inside }
 import ../prompter
+import ../rules/routine { ticks_per_second }
 import ./crib { Crib }
 import ./gauges { RoutineGauge, StrainGauge, Tally }
 import ./intermission { Intermission }
@@ -40,7 +41,17 @@ pub view Stage() {
       <p class="prompt"><small>"Prompter"</small><span>{prompter.prompt(game.now)}</span></p>
     }
     <div class="controls"><Pad/></div>
-    <div class="curtain" class.falling={game.now.ending() is not none}></div>
+    if game.is_retake {
+      <p class="retake" class.counting={game.count_in > 0} role="status">
+        "Retake"
+        if game.count_in > 0 { " in {game.count_in.ceil_div(ticks_per_second)}" }
+      </p>
+    }
+
+    // A retake begins with the curtain already up.
+    if game.is_over or not game.is_retake {
+      <div class="curtain" class.falling={game.is_over}></div>
+    }
     if game.is_paused { <Intermission/> }
   </section>
 }

@@ -1,6 +1,6 @@
 import test_tabs { becomes_true, css, open_tab, role, wait }
 import ../footwork { Feet }
-import ../helpers { feet_in, place_of, start }
+import ../helpers { feet_in, place_of, retake_note, start, tear_the_costume }
 import ../rules/routine { Routine }
 import ../telltales { looks_like }
 
@@ -252,6 +252,27 @@ test "nothing on a screen of any shape hides his shoes, even when he is far ahea
         expect not overlays.any(overlay => overlay.overlaps(shoe))
       }
     }
+  }
+}
+
+test "on a screen of any shape, a retake's count-in hides neither his shoes nor the warning" {
+  set_time_limit(120s)
+  tab = start("Dress Rehearsal", frame_rate: 4)
+  wait(6s)
+  tear_the_costume(tab)
+
+  // He's a meter ahead as the first step begins, and has dragged the cloth tight by the second.
+  (note, warnings) = each((1, 0), (2, 1))
+  retake_note(tab, note)
+  expect tab.count(role(:alert)) == warnings
+  for (width, height) in window_sizes() {
+    tab.resize(width, height)
+    sign = tab.bounding_box(css(".retake.counting"))
+    expect sign.x >= 0.0 and sign.x + sign.width <= F64(width)
+    expect sign.y >= 0.0 and sign.y + sign.height <= F64(height)
+    parts =
+      tab.bounding_boxes(css(".partner .upper, .stitch, .news p, .gauge, .prompt, .stage button"))
+    expect not parts.any(part => part.overlaps(sign))
   }
 }
 

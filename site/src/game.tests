@@ -1,0 +1,258 @@
+// Retakes, as they're played on the page.
+import test_tabs { BrowserTab, css, role, wait }
+import ./helpers {
+  feet_in, notes_in, place_of, retake_note, start, tear_the_costume, wait_for_the_replay,
+}
+import ./rules/frame { Frame }
+import ./rules/helpers as rule_helpers { played_out }
+import ./rules/horse { Input }
+import ./rules/routine { Routine, dance_ticks }
+import ./rules/understudy
+import ./rules/vector { Vector }
+import ./telltales { looks_like }
+
+with test_tabs
+
+// Whether the stage has both halves, the marks, the stitches and his opening step as in this frame.
+fn shows(tab: BrowserTab, now: Frame) -> Bool {
+  (hind, partner) = (now.horse.hind, now.horse.relative(now.horse.hind))
+  progress = "width: {(now.mind.progress() * 100.0).round()}%;"
+  tally = ["{now.marks_hit} of {now.show.marks().size}", "{now.seam.stitches}"]
+  place_of(tab, ".floor").distance_to(Vector { x: -hind.x, y: hind.y }) < 0.1
+    and place_of(tab, ".partner").distance_to(Vector { x: -partner.x, y: partner.y }) < 0.1
+    and tab.texts(css(".tally dd"))[..2] == tally
+    and tab.attribute(css(".routine .level"), "style") == progress
+}
+
+fn sign(tab: BrowserTab) -> List<Text> { tab.texts(css(".stage .retake")) }
+
+fn says_retake(tab: BrowserTab) -> Bool { tab.has_text(css(".newspaper"), "This was a retake") }
+
+test "a retake stands still for its count-in, and then an idle player gets the same show" {
+  set_time_limit(120s)
+  frames = played_out(Performance(:rehearsal, 0), []).frames
+  tab = start("Dress Rehearsal", frame_rate: 4)
+  expect sign(tab) == []
+  wait_for_the_replay(tab)
+  (notes, story) = (notes_in(tab), tab.texts(css(".story")))
+  last_tick = tab.attribute("Place in the replay", "max")
+  expect not says_retake(tab)
+
+  retake_note(tab, 2)
+  always(
+    () => shows(tab, frames[270])
+      and tab.texts(css(".tally dd")) == ["1 of 4", "10", "1:16"]
+      and tab.is_visible(role(:alert))
+      and tab.count(css(".curtain")) == 0,
+    () => {
+      expect sign(tab) == ["Retake in 2"]
+      wait(1990ms)
+      expect sign(tab) == ["Retake in 1"]
+    },
+  )
+
+  wait(27ms)
+  expect sign(tab) == ["Retake"] and shows(tab, frames[271])
+  wait(17ms)
+  expect shows(tab, frames[272]) and tab.texts(css(".tally dd"))[1] == "9"
+
+  wait_for_the_replay(tab)
+  expect notes_in(tab) == notes and tab.texts(css(".story")) == story and says_retake(tab)
+  expect tab.attribute("Place in the replay", "max") == last_tick
+}
+
+test "however slow the machine, the warning is seen for the whole count-in before a stitch goes" {
+  tab = start("Dress Rehearsal", frame_rate: 4)
+  wait(6s)
+  tear_the_costume(tab)
+  tab.set_frame_rate(1)
+  retake_note(tab, 2)
+  var sightings = 0
+  while tab.texts(css(".tally dd"))[1] == "10" {
+    expect tab.is_visible(role(:alert))
+    sightings += 1
+    wait(1s)
+  }
+
+  expect sightings >= 8
+}
+
+test "a pause during the count-in starts it again, but a later one brings no count" {
+  tab = start("Matinée")
+  tear_the_costume(tab)
+  retake_note(tab, 1)
+  wait(1500ms)
+  if each(true, false) {
+    tab.press("p")
+  } else {
+    tab.hide()
+    tab.show()
+  }
+
+  wait(5s)
+  tab.click("On with the show")
+  expect sign(tab) == ["Retake in 2"]
+  wait(1990ms)
+  expect sign(tab) == ["Retake in 1"] and shows(tab, Performance(:matinee, 0).now())
+
+  wait(500ms)
+  tab.press("p")
+  tab.click("On with the show")
+  expect sign(tab) == ["Retake"] and not shows(tab, Performance(:matinee, 0).now())
+}
+
+// Space is held from tick 1 to 194, and ↑ from tick 290 to 389.
+fn fumble_the_gallop() -> BrowserTab {
+  tab = start("Gala Night", frame_rate: 4)
+  tab.key_down("space")
+  wait(3233ms)
+  tab.key_up("space")
+  wait(1583ms)
+  tab.key_down("up")
+  wait(1667ms)
+  tab.key_up("up")
+  tear_the_costume(tab)
+  expect notes_in(tab)[1] == "0:03 gallop fumbled, 60% in step, too far behind: hold ↑ early"
+  tab
+}
+
+fn pictures_at(tab: BrowserTab, ticks: [Int]) -> List<List<Vector>> {
+  var pictures = List<List<Vector>>()
+  for tick in ticks {
+    tab.type("Place in the replay", "{tick}")
+    pictures.push(
+      [".front-half", ".back-half", ".partner", ".left-hoof"].map(part => place_of(tab, part))
+    )
+  }
+
+  pictures
+}
+
+test "a finished retake has the old part and then the new, and can be retaken in turn" {
+  set_time_limit(120s)
+  tab = fumble_the_gallop()
+  (past, future) = (pictures_at(tab, [0, 100, 194, 195]), pictures_at(tab, [300]))
+
+  // ↑ is held from tick 270 to 389.
+  retake_note(tab, 2)
+  wait(3233ms)
+  tab.key_down("up")
+  wait(2s)
+  tab.key_up("up")
+  tear_the_costume(tab)
+  expect tab.value("Place in the replay") == "195" and tab.is_visible("Pause the replay")
+  expect notes_in(tab)[..2]
+    == ["0:00 cancan danced, 100% in step", "0:03 gallop danced, 100% in step"]
+  expect pictures_at(tab, [0, 100, 194, 195]) == past and pictures_at(tab, [300]) != future
+
+  retake_note(tab, 3)
+  tear_the_costume(tab)
+  expect tab.value("Place in the replay") == "390" and says_retake(tab)
+  expect notes_in(tab)[1] == "0:03 gallop danced, 100% in step"
+}
+
+// Plays a show from its first tick, with the keys that the understudy would hold. It can't know the
+// page's seed, so it reads each new idea from his shoes, as a player does.
+fn play_well(tab: BrowserTab, show: Show) {
+  var mirror = copy Performance(show, 0).now(), held = List<Text>()
+  while mirror.ending() is none {
+    is_ending = mirror.mind.age + 6 >= mirror.mind.opening_ticks + dance_ticks
+    (input, ticks) = if is_ending { (Input {}, 18) } else { (understudy.input_for(mirror), 6) }
+    var keys: List<Text> = input.keys.map(key => key["Arrow".size..].lower_ascii())
+    if input.is_kicking { keys.push("space") }
+    for key in held.filter(key => not keys.has(key)) { tab.key_up(key) }
+    for key in keys.filter(key => not held.has(key)) { tab.key_down(key) }
+    held = keys
+    wait(1s * ticks / ticks_per_second)
+
+    idea = if is_ending { step_shown(tab) } else { mirror.mind.routine }
+    for _ in 0..ticks {
+      if mirror.ending() is none { mirror = mirror.next(input, idea) }
+    }
+  }
+
+  expect shows(tab, mirror)
+}
+
+fn step_shown(tab: BrowserTab) -> Routine {
+  feet = feet_in(tab, ".partner")
+  Routine.all.first_where(routine => looks_like(feet, routine)) else panic("he shows no step")
+}
+
+fn five_star_retake() -> BrowserTab {
+  tab = start("Matinée", frame_rate: 10)
+  tear_the_costume(tab)
+  retake_note(tab, 1)
+  wait(2s)
+  play_well(tab, :matinee)
+  tab
+}
+
+test "a retake's five stars are shown, and not saved however it's left" {
+  set_time_limit(120s)
+  tab = five_star_retake()
+  match each("review", "reload", "Start over", "Choose a show") {
+    "review" => {
+      wait_for_the_replay(tab)
+      expect tab.texts(css(".stars")) == ["★★★★★"] and says_retake(tab)
+      tab.click("Choose a show")
+      expect tab.texts(css(".ticket:nth-child(2) .stars")) == ["☆☆☆☆☆"]
+    }
+    "reload" => {}
+    button => {
+      tab.press("p")
+      tab.click(button)
+      wait(2s)
+    }
+  }
+
+  tab.reload()
+  expect tab.texts(css(".ticket:nth-child(2) .stars")) == ["☆☆☆☆☆"]
+}
+
+test "after a retake, a fresh show's stars count" {
+  set_time_limit(120s)
+  tab = start("Matinée", frame_rate: 10)
+  tear_the_costume(tab)
+  retake_note(tab, 1)
+  if each(true, false) {
+    tear_the_costume(tab)
+    tab.click("Go on again")
+  } else {
+    tab.press("p")
+    tab.click("Start over")
+  }
+
+  expect sign(tab) == [] and tab.count(css(".curtain")) == 1
+  wait(1s)
+  play_well(tab, :matinee)
+  wait_for_the_replay(tab)
+  stars = tab.texts(css(".stars"))
+  expect stars[0].starts_with("★★★") and not says_retake(tab)
+  tab.reload()
+  expect tab.texts(css(".ticket:nth-child(2) .stars")) == stars
+}
+
+test "a step that the clock cut short at its first tick still gets its count-in" {
+  set_time_limit(120s)
+
+  // With no tugs, the matinée's 25th step begins on its last tick.
+  tab = start("Matinée", frame_rate: 4)
+  for _ in 0..180 {
+    is_behind = place_of(tab, ".partner").y < -115.0
+    if is_behind { tab.key_down("up") }
+    wait(500ms)
+    if is_behind { tab.key_up("up") }
+  }
+
+  wait_for_the_replay(tab)
+  notes = notes_in(tab)
+  expect notes[24].starts_with("1:30") and notes[24].ends_with("cut short by the clock")
+
+  retake_note(tab, 25)
+  always(() => tab.count(css(".curtain")) == 0, () => wait(1990ms))
+  wait(100ms)
+  expect tab.count(css(".curtain.falling")) == 1
+  wait_for_the_replay(tab)
+  expect notes_in(tab) == notes and tab.value("Place in the replay") == "5400"
+}
