@@ -31,7 +31,16 @@ pub live is_over = @count_in == 0 and @performance.is_over()
 pub fn begin(show: Show) { go_on(Performance(show, Random.below(1_000_000_000))) }
 
 // Goes back to a tick of the performance whose notes were last shown.
-pub fn retake(tick: Int) { go_on(screening.performance.retake(tick)) }
+pub fn retake(tick: Int) { go_on(screening.retake(tick)) }
+
+pub fn retake_again() {
+  if @scene == :stage and @performance.retaken_at is some(tick) { retake(tick) }
+}
+
+pub fn back_to_the_notes() {
+  @scene = :seats
+  @is_paused = false
+}
 
 fn go_on(take performance: Performance) {
   @performance = performance

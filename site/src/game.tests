@@ -1,10 +1,10 @@
 // Retakes, as they're played on the page.
-import test_tabs { BrowserTab, css, role, wait }
+import test_tabs { BrowserTab, becomes_true, css, role, wait }
 import ./helpers {
-  feet_in, notes_in, place_of, retake_note, start, tear_the_costume, wait_for_the_replay,
+  feet_in, in_note, notes_in, place_of, retake_note, start, tear_the_costume, wait_for_the_replay,
 }
 import ./rules/frame { Frame }
-import ./rules/helpers as rule_helpers { played_out }
+import ./rules/helpers as rule_helpers { Hold, played_out }
 import ./rules/horse { Input }
 import ./rules/routine { Routine, dance_ticks }
 import ./rules/understudy
@@ -151,6 +151,97 @@ test "a finished retake has the old part and then the new, and can be retaken in
   expect notes_in(tab)[1] == "0:03 gallop danced, 100% in step"
 }
 
+test "R starts the same retake again, and going back finds the old performance unchanged" {
+  set_time_limit(120s)
+  tab = fumble_the_gallop()
+  pictures = pictures_at(tab, [0, 195, 300, 450])
+  tab.click("Pause the replay")
+  screen = tab.screen()
+
+  first = played_out(Performance(:gala, 0), [Hold { key: "Space", to: 194 }]).frames[195]
+  retake_note(tab, 2)
+  for way in ["R", "R while paused", "button"] {
+    wait(7s)
+    expect not shows(tab, first)
+    if way != "R" { tab.press("p") }
+    if way == "button" { tab.click("Take it again") } else { tab.press("r") }
+    expect sign(tab) == ["Retake in 2"] and tab.count(role(:dialog)) == 0
+    always(() => shows(tab, first), () => wait(2s))
+  }
+
+  tab.press("p")
+  tab.click("Back to the notes")
+  expect tab.screen() == screen and tab.is_focused(in_note(2, ".note"))
+  expect pictures_at(tab, [0, 195, 300, 450]) == pictures
+}
+
+test "a retake can be given up, or begun again, even as its curtain falls" {
+  tab = start("Matinée", frame_rate: 4)
+  tear_the_costume(tab)
+  tab.click("Pause the replay")
+  screen = tab.screen()
+
+  // Pulling the other way gives other notes.
+  retake_note(tab, 1)
+  tab.key_down("down")
+  expect becomes_true(30s, () => tab.count(css(".curtain.falling")) == 1)
+  tab.key_up("down")
+  if each(true, false) {
+    tab.press("r")
+    always(() => tab.count(css(".curtain")) == 0, () => wait(1500ms))
+    expect sign(tab) == ["Retake in 1"]
+  }
+
+  tab.press("p")
+  tab.click("Back to the notes")
+  wait(3s)
+  expect tab.screen() == screen
+}
+
+test "a retake of a retake goes back to the retake that it came from" {
+  tab = start("Matinée", frame_rate: 4)
+  tear_the_costume(tab)
+  retake_note(tab, 1)
+  tab.key_down("right")
+  wait_for_the_replay(tab)
+  tab.key_up("right")
+  notes = notes_in(tab)
+  expect notes[0] == "0:00 trot talked out of, to a right wheel"
+
+  retake_note(tab, 2)
+  tab.press("p")
+  tab.click("Back to the notes")
+  expect notes_in(tab) == notes and says_retake(tab)
+}
+
+test "R does nothing in an ordinary show or off the stage, and a held R restarts only once" {
+  tab = start("Matinée", frame_rate: 4)
+  for is_paused in [false, true] {
+    wait(1s)
+    if is_paused { tab.press("p") }
+    screen = tab.screen()
+    tab.press("r")
+    expect tab.screen() == screen
+  }
+
+  expect not tab.is_visible("Take it again") and not tab.is_visible("Back to the notes")
+  tab.click("On with the show")
+  tear_the_costume(tab)
+  retake_note(tab, 1)
+  tab.key_down("r")
+  wait(1500ms)
+  tab.key_repeat("r")
+  tab.key_up("r")
+  expect sign(tab) == ["Retake in 1"]
+
+  tear_the_costume(tab)
+  tab.press("r")
+  expect says_retake(tab)
+  tab.click("Choose a show")
+  tab.press("r")
+  expect tab.is_visible("Play the Matinée")
+}
+
 // Plays a show from its first tick, with the keys that the understudy would hold. It can't know the
 // page's seed, so it reads each new idea from his shoes, as a player does.
 fn play_well(tab: BrowserTab, show: Show) {
@@ -191,7 +282,14 @@ fn five_star_retake() -> BrowserTab {
 test "a retake's five stars are shown, and not saved however it's left" {
   set_time_limit(120s)
   tab = five_star_retake()
-  match each("review", "reload", "Start over", "Choose a show") {
+  match each(
+    "review",
+    "reload",
+    "Take it again",
+    "Back to the notes",
+    "Start over",
+    "Choose a show",
+  ) {
     "review" => {
       wait_for_the_replay(tab)
       expect tab.texts(css(".stars")) == ["★★★★★"] and says_retake(tab)

@@ -12,6 +12,9 @@ pub var performance = Performance(:rehearsal, 0)
 pub var film = Replay(@performance)
 pub var is_playing = false
 
+// The note to come back to, if a retake of it is given up.
+pub var retaken_note: Int? = none
+
 pub live review = Review(@performance.frames)
 pub live notes = notes_on(@performance.frames)
 pub live highlights = commentary.highlights(@performance.frames)
@@ -23,7 +26,13 @@ pub live current_note = note_at(@notes, @film.tick)?.tick
 pub fn open(performance: Performance) {
   @performance = performance
   @film = Replay(performance)
+  @retaken_note = none
   play_from(performance.retaken_at else 0)
+}
+
+pub fn retake(tick: Int) -> Performance {
+  @retaken_note = tick
+  @performance.retake(tick)
 }
 
 pub fn stop() { @is_playing = false }

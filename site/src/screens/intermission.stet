@@ -1,7 +1,13 @@
 // The dialog that shows while the game is paused.
 import widgets/dialog
+import widgets/shortcuts { Command }
 import ../game
 import ./crib { Crib }
+
+// A key that's pressed in a dialog doesn't reach the page's own shortcuts.
+const commands = [Command { id: true, label: "Take it again", keys: "r" }]
+
+var listener = shortcuts.Listener()
 
 pub view Intermission() {
   <dialog.Dialog
@@ -9,12 +15,16 @@ pub view Intermission() {
     style.width="min(72rem, 94vw)"
     style.max-width="none"
     on.close={game.resume()}
-    on.keydown={ignore_if_held(event)}
+    on.keydown={press(event)}
   >
     <div class="stack">
       <h2>"Intermission"</h2>
       <div class="row">
         <button class="primary" autofocus on.click={game.resume()}>"On with the show"</button>
+        if game.is_retake {
+          <button aria-keyshortcuts="R" on.click={game.retake_again()}>"Take it again" <kbd aria-hidden="true">"R"</kbd></button>
+          <button on.click={game.back_to_the_notes()}>"Back to the notes"</button>
+        }
         <button on.click={game.begin(game.now.show)}>"Start over"</button>
         <button on.click={game.leave()}>"Choose a show"</button>
       </div>
@@ -23,7 +33,8 @@ pub view Intermission() {
   </dialog.Dialog>
 }
 
-// A key that has been down since before the pause mustn't end it.
-fn ignore_if_held(event: KeyEvent) {
+fn press(event: KeyEvent) {
+  // A key that has been down since before the pause mustn't end it.
   if event.repeat and event.key is "Escape" | " " { event.prevent_default() }
+  if not event.repeat and @listener.press(event, commands) is not none { game.retake_again() }
 }
