@@ -60,7 +60,7 @@ the review says so in words.
 
 - The game stands still for a count-in of two seconds, with the curtain up. Keys that are held by its end
   count from the next tick, even if they went down before it began. A pause starts the count again, and
-  lets go of the keys as any pause does. On a very slow machine the count slows down, as the game does.
+  lets go of the touch buttons. On a very slow machine the count slows down, as the game does.
 - The show then goes on to its end. Given the same keys, Gerald has the same ideas.
 - The stage and the review say that it's a retake. Its stars are shown, but never saved.
 - **R** starts the same retake again, on its stage or its pause screen, and does nothing anywhere else. The

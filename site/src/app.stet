@@ -32,12 +32,8 @@ fn press(event: KeyEvent) {
 }
 
 fn hold(event: KeyEvent) {
-  // A Mac doesn't report a key that's let go while Command is down.
-  if event.meta { controls.release_all() }
-  if event.ctrl or event.meta or event.alt or game.scene != :stage or game.is_paused { return }
-  control = controls.control_for(event.code) else return
-  event.prevent_default()
-  controls.hold(:keyboard(event.code), control)
+  // A key that goes down off the stage keeps its usual job, but may still be held for a retake.
+  if controls.hold_key(event) and game.scene == :stage and not game.is_paused { event.prevent_default() }
 }
 
 view Page() {

@@ -35,11 +35,25 @@ pub fn is_held(control: Control) -> Bool { @held.any((_, other) => other == cont
 
 pub fn hold(holder: Holder, control: Control) { @held[holder] = control }
 
+// Returns whether this key holds a control.
+pub fn hold_key(event: KeyEvent) -> Bool {
+  // A Mac doesn't report a key that's let go while Command is down.
+  if event.meta { release_all() }
+  if event.ctrl or event.meta or event.alt { return false }
+  control = control_for(event.code) else return false
+  hold(:keyboard(event.code), control)
+  true
+}
+
 pub fn release(holder: Holder) { _ = @held.swap_remove(holder) }
 
 pub fn release_all() { @held = Map() }
 
-// A button is one key, whichever finger is on it.
+// A button that has gone, or is behind a dialog, may never hear its finger lift.
+pub fn release_buttons() { @held.retain((holder, _) => holder is :keyboard(_)) }
+
+// A button is one key, whichever finger is on it. The same keys are the same input, whichever went
+// down first.
 fn direction_keys() -> List<Text> {
   var keys = List<Text>()
   for holder, control in @held {
@@ -50,7 +64,7 @@ fn direction_keys() -> List<Text> {
     })
   }
 
-  keys
+  keys.sorted()
 }
 
 fn axis(negative: Control, positive: Control) -> F64 {

@@ -16,7 +16,10 @@ const count_in_ticks = 2 * ticks_per_second
 
 pub var scene = Scene.foyer
 pub var is_paused = false
+
+// A fresh show draws the stage anew. A retake leaves it in place, with any fingers on its buttons.
 pub var attempt = 0
+var retakes = 0
 var performance = Performance(:rehearsal, 0)
 
 // A retake stands still for this many more ticks. They're the metronome's, so a stall can't use
@@ -28,10 +31,17 @@ pub live recent_event = commentary.recent_event(@performance.frames, @now.tick)
 pub live is_retake = @performance.retaken_at is not none
 pub live is_over = @count_in == 0 and @performance.is_over()
 
-pub fn begin(show: Show) { go_on(Performance(show, Random.below(1_000_000_000))) }
+pub fn begin(show: Show) {
+  go_on(Performance(show, Random.below(1_000_000_000)))
+  @attempt += 1
+  controls.release_all()
+}
 
 // Goes back to a tick of the performance whose notes were last shown.
-pub fn retake(tick: Int) { go_on(screening.retake(tick)) }
+pub fn retake(tick: Int) {
+  go_on(screening.retake(tick))
+  @retakes += 1
+}
 
 pub fn retake_again() {
   if @scene == :stage and @performance.retaken_at is some(tick) { retake(tick) }
@@ -45,10 +55,8 @@ pub fn back_to_the_notes() {
 fn go_on(take performance: Performance) {
   @performance = performance
   @count_in = if @is_retake { count_in_ticks } else { 0 }
-  @attempt += 1
   @scene = :stage
   @is_paused = false
-  controls.release_all()
   screening.stop()
   speaker.wake()
 }
@@ -61,22 +69,27 @@ pub fn leave() {
 pub fn pause() {
   @is_paused = @scene == :stage
   if @count_in > 0 { @count_in = count_in_ticks }
-  controls.release_all()
+  if @is_retake { controls.release_buttons() } else { controls.release_all() }
 }
 
-pub fn resume() { @is_paused = false }
+// A pause lets go of the keys, unless a count-in follows it.
+pub fn resume() {
+  @is_paused = false
+  if @count_in == 0 { controls.release_all() }
+}
 
 // A key that's let go in another window is never reported, and the show shouldn't go on unwatched.
 task pause_when_away {
   loop {
     await Window.wait_for(["blur", "visibilitychange"])
     pause()
+    controls.release_all()
   }
 }
 
 task perform {
   run while @scene == :stage and not @is_paused
-  restart on @attempt
+  restart on @attempt, @retakes
 
   if @now.tick == 0 and not @is_retake { await sleep(curtain_time) }
   var metronome = Metronome(await Window.next_frame())
@@ -102,5 +115,6 @@ fn advance(ticks: Int) {
 
 fn take_seats() {
   screening.open(@performance)
+  controls.release_buttons()
   @scene = :seats
 }

@@ -101,6 +101,62 @@ test "a pause during the count-in starts it again, but a later one brings no cou
   expect sign(tab) == ["Retake"] and not shows(tab, Performance(:matinee, 0).now())
 }
 
+test "a key that's down at the end of the count-in counts from the next tick, whenever it went down" {
+  set_time_limit(120s)
+  frames = played_out(Performance(:matinee, 0), [Hold { key: "←" }]).frames
+  tab = start("Matinée", frame_rate: 4)
+  tear_the_costume(tab)
+
+  moment = each("at the notes", "in the count", "before R", "before a pause", "in a pause")
+  if moment == "at the notes" { tab.key_down("left") }
+  retake_note(tab, 1)
+  if moment.starts_with("before") { tab.key_down("left") }
+  if moment == "before R" { tab.press("r") }
+  if moment.ends_with("pause") {
+    tab.press("p")
+    if moment == "in a pause" { tab.key_down("left") }
+    tab.click("On with the show")
+  }
+
+  wait(1900ms)
+  if moment == "in the count" { tab.key_down("left") }
+  wait(100ms)
+  expect shows(tab, frames[0])
+  wait(500ms)
+  expect shows(tab, frames[30])
+}
+
+test "a key that has been let go doesn't count, and a pause after the count-in lets go of any" {
+  tab = start("Matinée", frame_rate: 4)
+  tear_the_costume(tab)
+  retake_note(tab, 1)
+  moment = each("in the count", "in a pause", "in another window", "after the count")
+  if moment == "after the count" { wait(2s) }
+  tab.key_down("left")
+  if moment == "in another window" {
+    tab.hide()
+    tab.show()
+  } else if moment != "in the count" {
+    tab.press("p")
+  }
+
+  if moment is "in the count" | "in a pause" { tab.key_up("left") }
+  if moment != "in the count" { tab.click("On with the show") }
+  wait(3s)
+  expect place_of(tab, ".partner").x == 0.0 and sign(tab) == ["Retake"]
+}
+
+test "the keys that made a tug are still spent if the step that it led to is retaken" {
+  tab = start("Matinée", frame_rate: 4)
+  tab.key_down("down")
+  tab.key_down("right")
+  wait_for_the_replay(tab)
+  (notes, last_tick) = (notes_in(tab), tab.attribute("Place in the replay", "max"))
+  retake_note(tab, 2)
+  wait_for_the_replay(tab)
+  expect notes_in(tab) == notes and tab.attribute("Place in the replay", "max") == last_tick
+}
+
 // Space is held from tick 1 to 194, and ↑ from tick 290 to 389.
 fn fumble_the_gallop() -> BrowserTab {
   tab = start("Gala Night", frame_rate: 4)

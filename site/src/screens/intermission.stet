@@ -1,6 +1,7 @@
 // The dialog that shows while the game is paused.
 import widgets/dialog
 import widgets/shortcuts { Command }
+import ../controls
 import ../game
 import ./crib { Crib }
 
@@ -36,5 +37,6 @@ pub view Intermission() {
 fn press(event: KeyEvent) {
   // A key that has been down since before the pause mustn't end it.
   if event.repeat and event.key is "Escape" | " " { event.prevent_default() }
+  if not game.is_retake or controls.hold_key(event) { return }
   if not event.repeat and @listener.press(event, commands) is not none { game.retake_again() }
 }

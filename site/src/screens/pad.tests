@@ -1,5 +1,5 @@
 import test_tabs { BrowserTab, css, wait }
-import ../helpers { place_of, start, tear_the_costume }
+import ../helpers { place_of, retake_note, start, tear_the_costume, wait_for_the_replay }
 
 with test_tabs
 
@@ -25,6 +25,22 @@ test "a button is released even if the pointer has slid off it" {
   tab.point_at("Kick", 500.0, -300.0)
   expect tab.texts(css(".pad [aria-pressed=true]")) == ["Kick"]
   tab.pointer_up()
+  expect tab.count(css(".pad [aria-pressed=true]")) == 0
+}
+
+test "a button that's held as a show ends isn't stuck in its retake, but is held through an R" {
+  set_time_limit(120s)
+  tab = start("Matinée", frame_rate: 4)
+  tab.finger_down("Left", 20.0, 20.0)
+  wait_for_the_replay(tab)
+  tab.finger_up()
+  retake_note(tab, 1)
+  expect tab.count(css(".pad [aria-pressed=true]")) == 0
+
+  tab.finger_down("Kick", 20.0, 20.0)
+  tab.press("r")
+  expect tab.texts(css(".pad [aria-pressed=true]")) == ["Kick"]
+  tab.finger_up()
   expect tab.count(css(".pad [aria-pressed=true]")) == 0
 }
 
