@@ -77,6 +77,16 @@ view HowToPlay() {
         " will sway him. Stay in the red and your ten stitches start to go. Whatever happens, you'll see it afterward from the seats."
       </p>
     </section>
+    <section>
+      <h2>"Take it again"</h2>
+      <p>
+        "With the replay come the director's notes, which say what you fumbled, and why. Choose "
+        <b>"Take it from here"</b>
+        " to go back to any step, and "
+        <b>"R"</b>
+        " to try it once more. A retake's stars aren't saved."
+      </p>
+    </section>
   </div>
 }
 

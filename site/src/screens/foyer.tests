@@ -25,6 +25,13 @@ test "the foyer has a horse on the move, and a card for every step" {
   expect place_of(tab, ".front-half").x > -200.0
 }
 
+test "the foyer tells of the notes and of retakes" {
+  tab = open_tab("/")
+  for words in ["director's notes", "Take it from here", "A retake's stars aren't saved"] {
+    expect tab.has_text(css(".lessons"), words)
+  }
+}
+
 test "each card of the crib sheet draws the step that it names" {
   tab = open_tab("/")
   for i, routine in Routine.all {
