@@ -2,10 +2,14 @@
 import widgets/shortcuts { Command }
 import ./controls
 import ./game
+import ./scrapbook
 import ./screens/foyer { Foyer }
 import ./screens/seats { Seats }
 import ./screens/stage { Stage }
 import ./sound/speaker
+
+// Nothing else is saved, and every caller of save_stars has to prove that it isn't for a retake.
+claim never uses Storage.set except [scrapbook.save_stars, speaker.toggle]
 
 type Action = pause | mute | retake
 
@@ -33,7 +37,9 @@ fn press(event: KeyEvent) {
 
 fn hold(event: KeyEvent) {
   // A key that goes down off the stage keeps its usual job, but may still be held for a retake.
-  if controls.hold_key(event) and game.scene == :stage and not game.is_paused { event.prevent_default() }
+  if controls.hold_key(event) and game.scene == :stage and not game.is_paused {
+    event.prevent_default()
+  }
 }
 
 view Page() {

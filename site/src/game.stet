@@ -4,6 +4,7 @@ import ./controls
 import ./metronome { Metronome }
 import ./rules/performance { Performance }
 import ./rules/routine { ticks_per_second }
+import ./rules/seam
 import ./rules/show { Show }
 import ./scrapbook
 import ./screening
@@ -12,7 +13,10 @@ import ./sound/speaker
 pub type Scene = foyer | stage | seats
 
 const curtain_time = 1s
+
+// A retake may begin just before a stitch goes, so its count-in has to be warning enough.
 const count_in_ticks = 2 * ticks_per_second
+claim count_in_ticks >= seam.grace_ticks
 
 pub var scene = Scene.foyer
 pub var is_paused = false

@@ -15,7 +15,11 @@ pub fn best_stars(show: Show) -> Int? { @saved.value.best_stars.get(show.name) }
 
 // A retake's stars are never kept.
 pub fn paste_in(performance: Performance) {
-  if performance.retaken_at is not none { return }
+  if performance.retaken_at is none { save_stars(performance) }
+}
+
+fn save_stars(performance: Performance) {
+  proved require performance.retaken_at is none
 
   (show, stars) = (performance.now().show, Review(performance.frames).stars())
   @saved.change(

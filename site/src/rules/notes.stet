@@ -2,6 +2,7 @@
 // split.
 import ./frame { Event, Frame }
 import ./horse { step_tolerance }
+import ./review { Review }
 import ./routine { Routine, dance_ticks }
 
 // Why the back half is out of step.
@@ -26,9 +27,19 @@ pub data Note { key tick: Int, routine: Routine, outcome: Outcome }
 
 // The notes on a show that's over. They're taken from the same events that the critic counts.
 pub fn notes_on(frames: [Frame]) -> List<Note> {
+  claim if Review(frames) returns review {
+    result.count(note => note.outcome is :danced(_)) == review.danced
+      and result.count(note => note.outcome is :danced(_) | :fumbled(_, _)) == review.routines
+      and result.count(note => note.outcome is :talked_out_of(_)) == review.tugs
+  }
+
   var notes = List<Note>()
-  for now in frames {
-    for event in now.events {
+  for tick, now in frames {
+    invariant agree(notes, frames[..tick].flat_map(moment => moment.events))
+
+    for i, event in now.events {
+      invariant agree(notes, frames[..tick].flat_map(moment => moment.events) + now.events[..i])
+
       if note_for(frames, now, event) is some(note) { notes.push(note) }
     }
   }
@@ -40,6 +51,14 @@ pub fn notes_on(frames: [Frame]) -> List<Note> {
     note_on(last_whole, if has_split { :cut_short_by_split } else { :cut_short_by_clock })
   if notes.last()?.tick != unfinished.tick { notes.push(unfinished) }
   notes
+}
+
+spec fn agree(notes: [Note], events: [Event]) -> Bool {
+  notes.count(note => note.outcome is :danced(_)) == events.count(event => event is :danced(_))
+    and notes.count(note => note.outcome is :danced(_) | :fumbled(_, _))
+      == events.count(event => event is :danced(_) | :fumbled(_))
+    and notes.count(note => note.outcome is :talked_out_of(_))
+      == events.count(event => event is :talked_out_of(_))
 }
 
 // The note that's for this tick. The last one lasts to the end, even after a split.

@@ -23,6 +23,16 @@ pub type Performance {
   claim @frames.size >= 1 and @frames[0].tick == 0
   claim @frames[0].mind.age == 0 and @frames[0].mind.pulled_for == 0 and @frames[0].seam == Seam()
   claim every tick in 1..@frames.size { frame.may_follow(@frames[tick - 1], @frames[tick]) }
+  // Each tick was played from the one before it and the keys alone, and none after the show's end.
+  claim every tick in 1..@frames.size {
+    was = @frames[tick - 1]
+    played = play(was, @imaginations[tick - 1], @frames[tick].input)
+    was.ending() is none
+      and identical(@frames[tick], played.0)
+      and identical(@imaginations[tick], played.1)
+  }
+  // It's only ever played on.
+  claim every method { @continues(old self) }
   // Nothing that has been recorded ever changes.
   claim every method {
     @frames.size >= old @frames.size
@@ -30,6 +40,8 @@ pub type Performance {
   }
 
 pub fn Performance.new(show: Show, seed: Int) -> Performance {
+  claim result.retaken_at is none
+
   var overture = show.overture()
   mind = Mind(overture.remove(0), show.opening_ticks)
   first = Frame { show, horse: Horse(entrance, entrance_heading), mind }
@@ -60,8 +72,39 @@ pub fn Performance.advance(edit self, input: Input) {
 // The performance as it stood at this tick, ready to go on from there.
 pub fn Performance.retake(self, tick: Int) -> Performance {
   require 0 <= tick < @frames.size
+  claim identical(result.frames, @frames[..=tick]) and result.retaken_at == tick
 
   Performance { frames: @frames[..=tick], imaginations: @imaginations[..=tick], retaken_at: tick }
+}
+
+// It's the earlier one, played on for any number of ticks. So a retake never turns into an ordinary
+// show.
+pub spec fn Performance.continues(self, earlier: Performance) -> Bool {
+  @retaken_at == earlier.retaken_at
+    and @frames.size >= earlier.frames.size
+    and every tick in 0..earlier.frames.size {
+      identical(@frames[tick], earlier.frames[tick])
+        and identical(@imaginations[tick], earlier.imaginations[tick])
+    }
+}
+
+// This is the induction behind a promise. It's here since only this file can see his imagination.
+pub proof fn same_keys_same_show(
+  original: Performance,
+  retake: Performance,
+  start: Int,
+  tick: Int,
+) {
+  require 0 <= start < original.frames.size and retake.continues(original.retake(start))
+  require start <= tick < min(original.frames.size, retake.frames.size)
+  require every later in start + 1..=tick {
+    identical(retake.frames[later].input, original.frames[later].input)
+  }
+
+  claim identical(retake.frames[tick], original.frames[tick])
+  claim identical(retake.imaginations[tick], original.imaginations[tick])
+
+  if tick > start { same_keys_same_show(original, retake, start, tick - 1) }
 }
 
 // A tick depends on nothing but the one before it, and the keys.

@@ -2,7 +2,7 @@
 // performance, whatever keys are held. The numbers are written out on purpose, so that changing a
 // constant elsewhere can't quietly weaken a promise.
 import ./horse { Horse, leans_away }
-import ./performance { Performance }
+import ./performance { Performance, same_keys_same_show }
 
 // Whenever he's dancing a routine, he has first shown its opening step for a whole second, and has
 // kept to that routine since.
@@ -159,6 +159,29 @@ pub proof fn records_each_tick_in_its_place(performance: Performance, tick: Int)
   claim frames[tick].tick == tick and frames[tick].show == frames[0].show
 
   if tick > 0 { records_each_tick_in_its_place(performance, tick - 1) }
+}
+
+// A retake never changes the past. Up to its start, its frames are the original's, and so are the
+// rest for as long as the same keys are held. If they're held to the end, it ends with the
+// original.
+pub proof fn retake_repeats_the_original(
+  original: Performance,
+  retake: Performance,
+  start: Int,
+  tick: Int,
+) {
+  require 0 <= start < original.frames.size and retake.continues(original.retake(start))
+  require 0 <= tick < min(original.frames.size, retake.frames.size)
+  require every later in start + 1..=tick {
+    identical(retake.frames[later].input, original.frames[later].input)
+  }
+
+  claim identical(retake.frames[tick], original.frames[tick])
+  claim if original.is_over() and tick == original.frames.size - 1 {
+    retake.is_over() and retake.frames.size == original.frames.size
+  }
+
+  if tick >= start { same_keys_same_show(original, retake, start, tick) }
 }
 
 // Each of these shows, by induction, that a counter tells the truth about the frames before it.

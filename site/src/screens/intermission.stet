@@ -23,7 +23,9 @@ pub view Intermission() {
       <div class="row">
         <button class="primary" autofocus on.click={game.resume()}>"On with the show"</button>
         if game.is_retake {
-          <button aria-keyshortcuts="R" on.click={game.retake_again()}>"Take it again" <kbd aria-hidden="true">"R"</kbd></button>
+          <button aria-keyshortcuts="R" on.click={game.retake_again()}>
+            "Take it again" <kbd aria-hidden="true">"R"</kbd>
+          </button>
           <button on.click={game.back_to_the_notes()}>"Back to the notes"</button>
         }
         <button on.click={game.begin(game.now.show)}>"Start over"</button>

@@ -14,7 +14,11 @@ pub view Notepad(on.choose: Int, on.retake: Int) {
         time = clock_time(note.tick / ticks_per_second)
 
         <li aria-current={note.tick == screening.current_note}>
-          <button class="plain note" autofocus={note.tick == screening.retaken_note} on.click={on.choose(note.tick)}>
+          <button
+            class="plain note"
+            autofocus={note.tick == screening.retaken_note}
+            on.click={on.choose(note.tick)}
+          >
             <span class="time">"{time} "</span>
             <b>"{note.routine.label} "</b>
             <span
