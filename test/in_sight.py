@@ -1,5 +1,6 @@
 #!/usr/bin/env python3
-"""Checks, by the built page's pixels in Chromium, that his shoes and the warning can be seen.
+"""Checks, by the built page's pixels in Chromium, that his shoes and the warning can be seen, in
+a show and in a retake's count-in, and that the notes leave the replay its size.
 
 Stet's test tabs can't read the screen, and they skip to the end of every CSS animation.
 """
@@ -149,6 +150,38 @@ def check_warning_before_first_stitch(tab, address):
     assert tab.ask(".loose-thread", "isConnected"), "no stitch went after those ticks"
 
 
+def idle_to_the_notes(tab, address):
+    """Holds nothing through the rehearsal's first three routines, and then tears the costume."""
+    tab.start(address, "Dress Rehearsal")
+    tab.run("(async () => { for (let i = 0; i < 900; i++) await tick() })()")
+    tab.call("Input.dispatchKeyEvent", type="keyDown", key="ArrowLeft", code="ArrowLeft")
+    tab.play_until(lambda: tab.ask(".notepad", "isConnected"))
+    tab.call("Input.dispatchKeyEvent", type="keyUp", key="ArrowLeft", code="ArrowLeft")
+
+
+def check_picture_beside_scroll_bar(tab):
+    """Stet's test tabs have no scroll bars. The picture was this wide before there were notes."""
+    assert tab.run("innerWidth") == 1280 > tab.ask("html", "clientWidth"), "there's no scroll bar"
+    assert tab.ask(".screen", "offsetWidth") == 888, "the scroll bar has shrunk the picture"
+    assert tab.ask("html", "scrollWidth") == tab.ask("html", "clientWidth"), "it runs off the side"
+
+
+def check_count_in(tab):
+    tab.ask(".notepad li:nth-child(2) .again", "click()")
+    tab.play_until(lambda: tab.ask(".stage", "isConnected"))
+    banner = ".strain-warning"
+    for tick in range(120):
+        assert not tab.ask(".loose-thread", "isConnected"), f"a stitch went after {tick} ticks"
+        if tick in [0, 10, 60, 119]:
+            for shoe in [".partner .left-leg .upper", ".partner .right-leg .upper"]:
+                seen = tab.share_changed(shoe, ".partner", "visibility", "hidden")
+                assert seen > 0.2, f"a shoe can't be made out at the count's tick {tick}"
+            lettering = tab.share_changed(banner, banner, "color", "transparent")
+            assert lettering > 0.05, f"the warning can't be read at the count's tick {tick}"
+        tab.run("tick()")
+    tab.play_until(lambda: tab.ask(".loose-thread", "isConnected"))
+
+
 class QuietHandler(http.server.SimpleHTTPRequestHandler):
     def log_message(self, *_):
         pass
@@ -189,3 +222,10 @@ if __name__ == "__main__":
     with open_tab() as tab:
         check_shoes_at_first_tick(tab, address)
         check_warning_before_first_stitch(tab, address)
+        idle_to_the_notes(tab, address)
+        tab.call(
+            "Emulation.setDeviceMetricsOverride",
+            width=1280, height=800, deviceScaleFactor=1, mobile=False,
+        )
+        check_picture_beside_scroll_bar(tab)
+        check_count_in(tab)
