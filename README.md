@@ -2,7 +2,8 @@
 
 A game in a web page. You are the rear of a pantomime horse, and Gerald, the front, is improvising.
 You see floorboards, chalk marks and his shoes. Afterward you watch the whole performance from the
-audience's seats, beside what you saw at the time, and read the review.
+audience's seats, beside what you saw at the time, and read the review and the director's notes. You
+can take it again from any step.
 
 It's HTML and SVG, written in Stet, whose pages are experimental. It has only been tried in Chromium.
 
@@ -29,8 +30,8 @@ It's HTML and SVG, written in Stet, whose pages are experimental. It has only be
 - Inside the costume, his shoes are drawn over your hooves and legs wherever they overlap.
 
 A show ends with a bow after the last mark, when its time is up, or after a split. There are three
-shows. Each can earn five stars, and your browser keeps your best. In a small window, everything on the
-stage's screen shrinks to fit.
+shows. Each can earn five stars, and your browser keeps your best, apart from retakes. In a small window,
+everything on the stage's screen shrinks to fit.
 
 The first show has a **prompter**. He never advises a tug if holding that key, from where you stand until
 Gerald gives in, would knock a prop over. He advises the best of the other tugs if it's worth making,
@@ -65,7 +66,8 @@ the review says so in words.
 - The stage and the review say that it's a retake. Its stars are shown, but never saved.
 - **R** starts the same retake again, on its stage or its pause screen, and does nothing anywhere else. The
   pause screen has a button for that, and **Back to the notes**, which returns to the performance that the
-  retake came from, with its replay stopped where you left it.
+  retake came from, with its replay stopped where you left it. In a keyboard layout that has its R on one
+  of the WASD keys, as Colemak does, that key moves the legs, so use the button.
 - A finished retake has its own replay, review and notes, for the old part and then the new. They take the
   place of the ones that it came from. That replay opens where the retake began, and any of its notes can
   be retaken in turn.
@@ -73,9 +75,10 @@ the review says so in words.
 
 ## The rules that it keeps
 
-The proofs cover every performance, whatever keys are held. Most are stated in
-[promises.stet](site/src/rules/promises.stet). Times are the game's own, at 60 ticks a second. No proof
-says what reaches the screen, so each rule also says where its tests take over.
+The proofs cover every performance, retakes included, whatever keys are held. They assume that playing a
+tick doesn't panic. Most are stated in [promises.stet](site/src/rules/promises.stet). Times are the game's
+own, at 60 ticks a second. No proof says what reaches the screen, so each rule also says where its tests
+take over.
 
 1. **He shows a routine's opening step before committing to it.**
    - Proved: he spends at least a second in that routine's opening step first, even after a tug, and
@@ -86,6 +89,7 @@ says what reaches the screen, so each rule also says where its tests take over.
      and no gauge, caption or button covers them in 37 sizes of window, from 320 by 240 up. No hoof or
      hind leg is drawn over them, and the curtain is clear of them by the first tick. He then moves as
      the routine's name says.
+     A retake starts at an opening step's first tick, with no curtain, so all of the step is seen.
    - After a split he carries on alone, and the player can no longer count on seeing his feet.
 2. **He changes his mind only under enough pull.**
    - Proved: he never drops a routine unless he has just felt a pull of at least 32 cm for a fifth of a
@@ -106,6 +110,8 @@ says what reaches the screen, so each rule also says where its tests take over.
    - Only tested: working out that view from their places on the stage, since the prover can't follow a
      sine, and the 20 m. So is the banner: it's up while the warning is on, in every show, even at one
      frame a second, it fits those same windows, and its words can be made out.
+   - A retake can begin with most of those three quarters of a second already gone. Its count-in is longer
+     than that. That it stands still, and shows the warning throughout, is only tested.
 4. **The replay uses exactly the recorded positions.**
    - Proved, partly in [performance.stet](site/src/rules/performance.stet) and
      [replay.stet](site/src/rules/replay.stet): each tick adds one frame to the recording, in its place,
@@ -113,16 +119,32 @@ says what reaches the screen, so each rule also says where its tests take over.
      you seek.
    - Only tested: the page replays the performance that was just given, and draws the frame that's asked
      for, with its two places, its heading, the steps that the player saw, and its split.
+5. **A retake never changes the past.**
+   - Proved: up to its start, a retake's frames are exactly the original's, however it's played on. So are
+     the rest, for as long as the same keys are held at each tick, and if they're held to the end, it ends
+     on the same tick.
+   - Only tested: the page retakes the note that was chosen, from the performance that was on screen, and
+     that performance is still there to go back to.
+6. **No retake changes your saved stars.**
+   - Proved, in [app.stet](site/src/app.stet) and [scrapbook.stet](site/src/scrapbook.stet): one function
+     saves stars, and it's never given a retake. A retake stays one however it's played on, and a fresh
+     show isn't one.
+   - Only tested: that a fresh show's stars are saved.
+7. **The notes agree with the review.**
+   - Proved, in [notes.stet](site/src/rules/notes.stet): as many notes say danced, danced or fumbled, and
+     talked out of, as the review counts routines in step, routines, and changes of mind.
+   - Only tested, against a plain reading of the recording: that each opening step has one note, and its
+     time, routine, outcome, percentage and cause. So is the wording of the notes and the review.
 
 Everything else is tested and not proved: movement, marks, crashes, the review, the prompter's advice,
-pausing, touch, saved stars, and that each show can earn five stars. None of the four rules rests on a
+pausing, touch, saved stars, and that each show can earn five stars. None of the seven rules rests on a
 check at run time.
 
 Stet's test tabs see no colors, opacity or CSS timing. So two tests read screens/stage.css, for a faded
 banner or a slow curtain, and [in_sight.py](test/in_sight.py) looks at the built page's pixels, in one
 size of window: his shoes at the gala's first tick, and the banner for the 45 ticks before the matinée's
-first stitch goes. Look for yourself if you restyle anything else. The tests play the sound in Chromium,
-but nobody has listened to it.
+first stitch goes, and both at four moments of a count-in. Look for yourself if you restyle anything else.
+The tests play the sound in Chromium, but nobody has listened to it.
 
 ## The code
 
@@ -131,9 +153,11 @@ All of it is in site/src.
 - rules/ has the game itself, with no vars or views. Start at frame.stet, which plays one tick.
 - footwork.stet poses the feet for both pictures.
 - inside/ draws a frame from within the costume, and house/ draws the same frame from the seats.
-- screens/ has the foyer, the stage and the replay, and sound/ has the band.
+- screens/ has the foyer, the stage, and the replay with its notes, and sound/ has the band.
 - game.stet, screening.stet, controls.stet and scrapbook.stet hold the state.
 
 It uses Stet's look, icons, dialog and shortcuts. The held keys don't go through shortcuts, which
 doesn't report a key being let go. The captions aren't toasts, since they belong to a tick of the
-recording, and have to pause and rewind with it.
+recording, and have to pause and rewind with it. The notes aren't a data_table, since they're a list of sentences
+in one fixed order, with nothing to sort or filter. They don't use list_keys either: each is two plain
+buttons that Tab reaches, last on the page, and the arrows are left to scroll their box.
