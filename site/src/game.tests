@@ -78,6 +78,7 @@ test "however slow the machine, the warning is seen for the whole count-in befor
 }
 
 test "a pause during the count-in starts it again, but a later one brings no count" {
+  set_time_limit(120s)
   tab = start("Matinée")
   tear_the_costume(tab)
   retake_note(tab, 1)

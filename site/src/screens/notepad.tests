@@ -130,4 +130,8 @@ test "forty notes leave the picture and the review alone, and the last can be re
     box = tab.bounding_box(retake)
     tab.point_at(retake, box.width / 2.0, box.height / 2.0)  // This fails if it's covered.
   }
+
+  tab.resize(390, 800)
+  tab.tap(retake)
+  expect tab.is_visible("Retake in 2")
 }
