@@ -17,6 +17,7 @@ It's HTML and SVG, written in Stet, whose pages are experimental. It has only be
 - Hold the **arrow keys** or **WASD** to move the hind legs, and **Space** to kick. On a touch screen,
   hold the buttons. **P** or **Escape** pauses, and **M** turns the sound off or on.
 - Each of his nine routines begins with its own opening step. Read it, and stay behind him when he goes.
+- Once you've read it, tap **G**, or the **Go** button, and he stops waiting and dances. See [Go](#go).
 - Yellow chalk points to the next mark. Pink chalk means a prop, or the edge of the stage.
 - To **tug**, pull away until the cloth is taut, and hold it for a moment. A tug against a turn or a
   sidestep sends him straight on. Otherwise he wheels your way, or reverses if you pulled back. Once
@@ -37,6 +38,21 @@ The first show has a **prompter**. He never advises a tug if holding that key, f
 Gerald gives in, would knock a prop over. He advises the best of the other tugs if it's worth making,
 and otherwise just names the step. He looks only one routine ahead, and a crash can still happen: about
 one obedient rehearsal in five has one.
+
+## Go
+
+Go tells Gerald that you're ready. It works for every routine, the bow included, in every show and in
+retakes. The dance is the usual one, the time saved stays on your clock, and the stars count as usual.
+
+- He dances from the tick at which the press counts, but **never before he has shown the step for a second**,
+  which is rule 1 below. After an earlier tap he dances as soon as that second is up.
+- A press is for the step that's on the screen as you make it. If you tug him out of that step, even on the
+  same tick, the new one has its full wait. Keeping Go down hurries nothing more.
+- A press while he's dancing, up to and including his last tick, does nothing and isn't kept for later. Nor is
+  one after a split, in a pause or off the stage.
+- As the curtain rises, and in a retake's count-in, he's already in an opening step, so a press hurries it,
+  even if you then pause. Starting again forgets the press.
+- Go isn't a pull or a direction key, and doesn't move your legs. Like WASD, G is a place on the keyboard.
 
 ## The director's notes
 
@@ -60,9 +76,10 @@ the review says so in words.
 **Take it from here** puts you back at the first tick of a note's opening step, with everything as it was.
 
 - The game stands still for a count-in of two seconds, with the curtain up. Keys that are held by its end
-  count from the next tick, even if they went down before it began. A pause starts the count again, and
-  lets go of the touch buttons. On a very slow machine the count slows down, as the game does.
-- The show then goes on to its end. Given the same keys, Gerald has the same ideas.
+  count from the next tick, even if they went down before it began, though Go needs a fresh press. A pause
+  starts the count again, and lets go of the touch buttons. On a very slow machine the count slows down, as
+  the game does.
+- The show then goes on to its end. Given the same keys and taps of Go, Gerald has the same ideas.
 - The stage and the review say that it's a retake. Its stars are shown, but never saved.
 - **R** starts the same retake again, on its stage or its pause screen, and does nothing anywhere else. The
   pause screen has a button for that, and **Back to the notes**, which returns to the performance that the
