@@ -24,7 +24,7 @@ pub table answer_to(routine: Routine) -> Str {
   :wheel_right    => "hold ↑ and ←"
   :sidestep_left  => "hold ←"
   :sidestep_right => "hold →"
-  :cancan         => "hold Space"
+  :cancan         => "hold Kick (Space)"
   :bow            => "stand still"
 }
 

@@ -21,6 +21,7 @@ test "the foyer has a horse on the move, and a card for every step" {
   tab.set_frame_rate(4)
   cards = tab.texts(css(".crib li"))
   expect cards.size == 9 and cards[3] == "left wheel Toe points left: hold ↑ and →"
+  expect cards[7] == "cancan Heels click: hold Kick (Space)"
   wait(6s)
   expect place_of(tab, ".front-half").x > -200.0
 }

@@ -12,7 +12,7 @@ test "a fumble's note has its time, routine, percentage, cause and keys" {
   tear_the_costume(tab)
   expect notes_in(tab)[..3] == [
     "0:00 trot fumbled, 20% in step, too far behind: hold ↑",
-    "0:04 cancan fumbled, 0% in step, no kick: hold space",
+    "0:04 cancan fumbled, 0% in step, no kick: hold kick (space)",
     "0:09 left sidestep fumbled, 23% in step, too far right: hold ←",
   ]
 }

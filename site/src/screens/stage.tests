@@ -56,6 +56,14 @@ test "the tally and the gauges follow the first routine" {
   expect not tab.is_visible("Applause for the trot!")
 }
 
+test "the prompter names the kick's button as well as its key" {
+  tab = start("Dress Rehearsal")
+  wait(5s)
+  expect tab.is_visible("Heels click: that's a cancan. Get ready to hold Kick (Space).")
+  wait(2500ms)
+  expect tab.is_visible("Now hold Kick (Space)!")
+}
+
 test "a nudge leaves his mind alone, and a firm tug changes it" {
   tab = start("Dress Rehearsal")
   tab.key_down("right")
