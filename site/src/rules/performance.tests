@@ -143,3 +143,27 @@ test "a fumbled gallop can be put right, and the cancan before it stays as it wa
     Note { tick: 195, routine: :gallop, outcome: :danced(100) },
   ]
 }
+
+// A sum that changes if any tick has another routine, event, score or centimeter of stretch.
+fn fingerprint(frames: [Frame]) -> Int {
+  var sum = 0
+  for now in frames {
+    for number in [
+      Int(now.mind.routine), now.mind.age, now.horse.strain(), now.events.size, now.ticks_in_step,
+      now.marks_hit, now.seam.stitches,
+    ] {
+      sum = (sum * 31 + number) % 1_000_000_007
+    }
+  }
+
+  sum
+}
+
+// These sums were taken before there was a Go.
+test "shows in which Go is never pressed play and score as they always have" {
+  sums = Show.all.map(show => {
+    List.filled_by(20, seed => fingerprint(ragged_performance(show, seed).frames)).sum()
+  })
+
+  expect sums == [9_948_992_365, 10_465_724_596, 11_037_574_857]
+}
