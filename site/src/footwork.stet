@@ -21,11 +21,11 @@ pub const standing = Feet {
 
 pub fn front_feet(mind: Mind) -> Feet {
   // From an opening step's eighth tick until he commits, his feet give away that very routine.
-  claim if 7 <= mind.age < mind.opening_ticks { looks_only_like(result, mind.routine) }
+  claim if 7 <= mind.age < mind.commits_at { looks_only_like(result, mind.routine) }
 
   if not mind.is_committed() { return opening_step(mind.routine, mind.age) }
 
-  (routine, ticks) = (mind.routine, mind.age - mind.opening_ticks)
+  (routine, ticks) = (mind.routine, mind.age - mind.commits_at)
   match routine {
     :cancan => kicks(ticks)
     :bow => telltale(:bow, 1.0)

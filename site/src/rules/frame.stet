@@ -93,12 +93,13 @@ pub fn Frame.next(self, input: Input, idea: Routine) -> Frame {
   claim may_follow(self, result) and identical(result.input, input)
 
   pull = if @seam.is_split() { Pull {} } else { @horse.pull(input.legs) }
+  hears_go = input.says_go and not @seam.is_split()
   var later = Frame {
     ..copy self,
     tick: @tick + 1,
     input,
     pull,
-    mind: @mind.next(pull, input.keys, idea),
+    mind: @mind.next(pull, input.keys, idea, hears_go),
     events: [],
   }
 

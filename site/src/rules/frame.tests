@@ -73,3 +73,10 @@ test "once the costume has split, no tug reaches him, and no cloth draws the pla
   expect whole.next(Input {}, :cancan).horse.hind.y < 269.0
   expect torn.next(Input {}, :cancan).horse.hind.y.is_near(270.0, 0.001)
 }
+
+test "Go doesn't shorten the time that the band plays on for" {
+  start = Frame { ..starting(:bow, 0.0, 400.0), mind: Mind(:bow, 150), marks_hit: 4 }
+  hurried = start.next(Input { says_go: true }, :bow)
+  expect Frame { ..hurried, tick: 5339 }.ending() is none
+  expect Frame { ..hurried, tick: 5340 }.ending() == :out_of_time
+}

@@ -23,13 +23,14 @@ pub fn ragged_performance(show: Show, seed: Int) -> Performance {
 // A key that's down from one tick to another, and counts in both.
 pub data Hold { key: Text, from: Int = 1, to: Int = 1_000_000 }
 
-// Plays on to the end, with these arrow keys and Space.
-pub fn played_out(take performance: Performance, holds: [Hold]) -> Performance {
+// Plays on to the end, with these arrow keys and Space, and a tap of Go at each of these ticks.
+pub fn played_out(take performance: Performance, holds: [Hold], taps: [Int] = []) -> Performance {
   while not performance.is_over() {
     tick = performance.now().tick + 1
     keys = holds.filter(hold => hold.from <= tick <= hold.to).map(hold => hold.key)
     legs = Vector { x: axis(keys, "←", "→"), y: axis(keys, "↓", "↑") }
-    performance.advance(Input(legs, is_kicking: keys.has("Space")))
+    input = Input(legs, is_kicking: keys.has("Space"))
+    performance.advance(Input { ..input, says_go: taps.has(tick) })
   }
 
   performance

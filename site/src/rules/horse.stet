@@ -25,7 +25,13 @@ const veer_per_tick = 0.25
 
 // What the player is holding. `legs` is a direction from the horse's own point of view. `keys`
 // names each direction key or touch button that's down, even if two agree or cancel out.
-pub data Input { legs: Vector = Vector {}, keys: List<Text> = [], is_kicking: Bool = false }
+pub data Input {
+  legs: Vector = Vector {},
+  keys: List<Text> = [],
+  is_kicking: Bool = false,
+  // Go has been pressed since the last tick. Keeping it down isn't another press.
+  says_go: Bool = false,
+}
   where legs == Vector {} or not keys.is_empty()
 
 // Holds the arrow keys for this direction.

@@ -17,7 +17,10 @@ pub data Pull { force: Int = 0, direction: Direction = :back }
 
 pub type Mind {
   pub readonly routine: Routine,
+  // How long he shows each opening step for, unless he's told to go.
   pub readonly opening_ticks: OpeningTicks,
+  // The age at which he begins to dance this routine.
+  pub readonly commits_at: OpeningTicks,
   // The ticks since he began this routine's opening step.
   pub readonly age: Size = 0,
   pub readonly pulled_for: Size = 0,
@@ -27,15 +30,15 @@ pub type Mind {
 }
 
 pub fn Mind.new(routine: Routine, opening_ticks: OpeningTicks) -> Mind {
-  Mind { routine, opening_ticks }
+  Mind { routine, opening_ticks, commits_at: opening_ticks }
 }
 
-pub fn Mind.is_committed(self) -> Bool { @age >= @opening_ticks }
+pub fn Mind.is_committed(self) -> Bool { @age >= @commits_at }
 
 pub fn Mind.is_tug_spent(self) -> Bool { not @spent_keys.is_empty() }
 
 // Whether this is the routine's last tick.
-pub fn Mind.is_finished(self) -> Bool { @age >= @opening_ticks + dance_ticks - 1 }
+pub fn Mind.is_finished(self) -> Bool { @age >= @commits_at + dance_ticks - 1 }
 
 pub fn Mind.pull_needed(self) -> Int {
   if @is_committed() { desperate_pull } else { firm_pull }
@@ -43,8 +46,8 @@ pub fn Mind.pull_needed(self) -> Int {
 
 // How far he is through the opening step, or else through the dance, from 0 to 1.
 pub fn Mind.progress(self) -> F64 {
-  if not @is_committed() { return F64(@age) / F64(@opening_ticks) }
-  F64(@age - @opening_ticks) / F64(dance_ticks)
+  if not @is_committed() { return F64(@age) / F64(@commits_at) }
+  F64(@age - @commits_at) / F64(dance_ticks)
 }
 
 // A pull toward where he's already going is no argument.
@@ -75,8 +78,9 @@ pub spec fn may_follow(earlier: Mind, later: Mind, pull: Pull, keys: [Text]) -> 
 }
 
 // His mind a tick later. `keys` are the direction keys that are down, and `idea` is the routine
-// that he'll go on to if this one is over.
-pub fn Mind.next(self, pull: Pull, keys: [Text], idea: Routine) -> Mind {
+// that he'll go on to if this one is over. A Go is for the step that he's showing now, so it's lost
+// if he begins another.
+pub fn Mind.next(self, pull: Pull, keys: [Text], idea: Routine, hears_go: Bool = false) -> Mind {
   claim may_follow(self, result, pull, keys)
 
   // He can't be stubborn: a tug that's firm and long enough always works.
@@ -85,18 +89,14 @@ pub fn Mind.next(self, pull: Pull, keys: [Text], idea: Routine) -> Mind {
   }
 
   spent_keys = @spent_keys.filter(key => keys.has(key) and pull.force > 0)
-  if @is_finished() {
-    return Mind { routine: idea, opening_ticks: @opening_ticks, spent_keys }
-  }
+  if @is_finished() { return Mind { ..Mind(idea, @opening_ticks), spent_keys } }
 
   pulled_for = if @is_swayed_by(pull, keys) { @pulled_for + 1 } else { 0 }
   if pulled_for < tug_ticks {
-    return Mind { ..self, age: @age + 1, pulled_for, spent_keys }
+    is_hurried = hears_go and not @is_committed()
+    commits_at = if is_hurried { max(@age + 1, shortest_opening) } else { @commits_at }
+    return Mind { ..self, commits_at, age: @age + 1, pulled_for, spent_keys }
   }
 
-  Mind {
-    routine: instead_of(@routine, pull.direction),
-    opening_ticks: @opening_ticks,
-    spent_keys: keys,
-  }
+  Mind { ..Mind(instead_of(@routine, pull.direction), @opening_ticks), spent_keys: keys }
 }

@@ -45,3 +45,40 @@ test "one tug straightens out a turn, and it takes a second to turn him the othe
 test "pulling the way that he's going doesn't make him start again" {
   expect pulled(Mind(:wheel_left, 90), 40, :left, 50).age == 50
 }
+
+fn told_to_go(mind: Mind) -> Mind { mind.next(Pull {}, [], :cancan, hears_go: true) }
+
+test "Go starts any routine's dance at once, though never within the step's first second" {
+  routine = Routine.all[each(0..Routine.all.size)]
+  (tap, first) = each((1, 60), (59, 60), (60, 60), (61, 61), (149, 149), (150, 150))
+  told = told_to_go(left_alone(Mind(routine, 150), tap - 1))
+  for age in tap..first + 120 {
+    mind = left_alone(told, age - tap)
+    expect mind.routine == routine and mind.is_committed() == (age >= first)
+  }
+
+  expect left_alone(told, first + 120 - tap) == Mind(:cancan, 150)
+}
+
+test "Go does nothing while he's dancing, even on his last tick" {
+  dancing = left_alone(Mind(:gallop, 90), each(90, 150, 208, 209))
+  expect told_to_go(dancing) == left_alone(dancing, 1)
+}
+
+test "a hurried dance takes the harder pull" {
+  hurried = told_to_go(left_alone(Mind(:gallop, 150), 69))
+  expect pulled(hurried, 57, :back, 100).routine == :gallop
+  expect pulled(hurried, 58, :back, 12).routine == :reverse_trot
+}
+
+test "a step that he's tugged into has its full wait, whenever Go was pressed for the old one" {
+  start = Mind(:gallop, 150)
+  swayed = if each(true, false) {
+    pulled(told_to_go(start), 32, :left, 12)
+  } else {
+    pulled(start, 32, :left, 11)
+      .next(Pull { force: 32, direction: :left }, [], :bow, hears_go: true)
+  }
+
+  expect swayed.routine == :wheel_left and not left_alone(swayed, 149).is_committed()
+}

@@ -1,6 +1,7 @@
 import random
 import ./helpers { Hold, played_out, ragged_performance }
 import ./notes { Note, notes_on }
+import ./understudy
 import ./vector { Vector }
 
 const left = Vector { x: -1.0 }
@@ -166,4 +167,83 @@ test "shows in which Go is never pressed play and score as they always have" {
   })
 
   expect sums == [9_948_992_365, 10_465_724_596, 11_037_574_857]
+}
+
+// The ticks at which he begins to dance.
+fn dances_in(frames: [Frame]) -> List<Int> {
+  frames[1..]
+    .filter(now => now.mind.is_committed() and not frames[now.tick - 1].mind.is_committed())
+    .map(now => now.tick)
+}
+
+fn danced(tick: Int, routine: Routine) -> Note { Note { tick, routine, outcome: :danced(100) } }
+
+test "one tap of Go hurries the rehearsal's trot, and not its cancan" {
+  holds = [Hold { key: "↑", from: 90, to: 209 }]
+  frames = played_out(Performance(:rehearsal, 0), holds, taps: [90]).frames
+  notes = notes_on(frames)
+  expect dances_in(frames)[..2] == [90, 360]
+  expect notes[0] == danced(0, :trot) and (notes[1].tick, notes[1].routine) == (210, :cancan)
+}
+
+const brisk_holds = [
+  Hold { key: "↑", from: 90, to: 209 },
+  Hold { key: "Space", from: 300, to: 419 },
+  Hold { key: "←", from: 510, to: 629 },
+]
+
+test "three taps of Go save three seconds" {
+  frames = played_out(Performance(:rehearsal, 0), brisk_holds, taps: [90, 300, 510]).frames
+  notes = notes_on(frames)
+  expect notes[..3] == [danced(0, :trot), danced(210, :cancan), danced(420, :sidestep_left)]
+  expect notes[3].tick == 630 and frames[630].seam.stitches == 10
+}
+
+fn without_input(frames: [Frame]) -> List<Frame> {
+  frames.map(now => Frame { ..now, input: Input {} })
+}
+
+test "a tap while he's trotting changes nothing" {
+  frames = played_out(Performance(:rehearsal, 0), [], taps: [each(151, 200, 270)]).frames
+  expect without_input(frames) == played_out(Performance(:rehearsal, 0), []).frames
+  expect dances_in(frames)[1] == 420
+  expect notes_on(frames)[1] == Note { tick: 270, routine: :cancan, outcome: :fumbled(0, :no_kick) }
+}
+
+test "Go saves five ticks of the gala's first step" {
+  holds = [Hold { key: "Space", from: 70, to: 189 }]
+  notes = notes_on(played_out(Performance(:gala, 0), holds, taps: [70]).frames)
+  expect notes[0] == danced(0, :cancan) and (notes[1].tick, notes[1].routine) == (190, :gallop)
+}
+
+test "Go hurries a step that he was talked into" {
+  holds = [
+    Hold { key: "←", to: 37 },
+    Hold { key: "↑", from: 117, to: 236 },
+    Hold { key: "→", from: 117, to: 236 },
+  ]
+  notes = notes_on(played_out(Performance(:matinee, 0), holds, taps: [117]).frames)
+  expect notes[1] == danced(37, :wheel_left) and notes[2].tick == 237
+}
+
+test "he doesn't hear Go after a split" {
+  frames = played_out(Performance(:matinee, 0), [Hold { key: "←" }], taps: [340]).frames
+  expect frames[212].events.has(:split) and frames[262].mind.age == 0
+  expect dances_in(frames) == [142, 367] and frames.size - 1 == 421
+}
+
+test "a retake keeps the taps before it, and needs the later ones again" {
+  original = played_out(Performance(:rehearsal, 0), brisk_holds, taps: [90, 300, 510])
+  expect played_out(original.retake(210), brisk_holds, taps: [300, 510]).frames == original.frames
+  expect dances_in(played_out(original.retake(210), brisk_holds).frames)[..2] == [90, 360]
+}
+
+test "a hurried bow ends the show" {
+  var performance = Performance(:rehearsal, 0)
+  while not performance.is_over() {
+    input = understudy.input_for(performance.now())
+    performance.advance(Input { ..input, says_go: performance.now().mind.routine == :bow })
+  }
+
+  expect performance.now().ending() == :bowed and performance.now().mind.age == 179
 }

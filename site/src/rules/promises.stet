@@ -36,7 +36,7 @@ pub proof fn changes_his_mind_only_under_pull(performance: Performance, tick: In
   spec frames = performance.frames
 
   require 1 <= tick < frames.size
-  require frames[tick - 1].mind.age + 1 < frames[tick - 1].mind.opening_ticks + 120
+  require frames[tick - 1].mind.age + 1 < frames[tick - 1].mind.commits_at + 120
   require frames[tick].mind.routine != frames[tick - 1].mind.routine or frames[tick].mind.age == 0
 
   claim tick >= 12
@@ -66,7 +66,7 @@ pub spec fn gives_in_at(performance: Performance, tick: Int) -> Bool {
   require 1 <= tick < performance.frames.size
 
   (was, now) = (performance.frames[tick - 1].mind, performance.frames[tick].mind)
-  was.age + 1 < was.opening_ticks + 120 and (now.routine != was.routine or now.age == 0)
+  was.age + 1 < was.commits_at + 120 and (now.routine != was.routine or now.age == 0)
 }
 
 pub spec fn keeps_pulling(performance: Performance, start: Int, end: Int, key: Text) -> Bool {
