@@ -65,7 +65,7 @@ fn held_until_he_gives_in(start: Frame, key: Str) -> Frame {
 }
 
 // He's near a prop and partway through any opening step, and the player may have wandered.
-fn tight_spot(edit rng: random.Rng) -> Frame {
+fn tight_spot(edit rng: random.Rng, is_hurried: Bool) -> Frame {
   prop = Show.rehearsal.props()[rng.below(2)]
   place = prop.at + Vector { y: 50.0 + rng.float() * 130.0 }.turned(rng.float() * 360.0)
   var now = Frame {
@@ -76,7 +76,10 @@ fn tight_spot(edit rng: random.Rng) -> Frame {
   }
 
   legs = Vector { x: F64(rng.below(3) - 1), y: F64(rng.below(3) - 1) }
-  for _ in 0..rng.below(126) { now = now.next(Input {}, :bow) }
+  for _ in 0..rng.below(if is_hurried { 36 } else { 126 }) {
+    now = now.next(Input { says_go: is_hurried }, :bow)
+  }
+
   for _ in 0..rng.below(25) { now = now.next(Input(legs), :bow) }
   now
 }
@@ -90,9 +93,10 @@ fn cost_of(routine: Routine, now: Frame) -> F64 {
 test "he advises the best tug that topples nothing, if it's worth making, or else names the step" (
   seed: Int,
 ) {
+  is_hurried = each(false, true)
   var rng = random.new(seed)
   for _ in 0..10 {
-    now = tight_spot(edit rng)
+    now = tight_spot(edit rng, is_hurried)
     shown = now.mind.routine
     best = Direction.all
       .filter(tug => held_until_he_gives_in(now, key_for(tug)).falls == now.falls)

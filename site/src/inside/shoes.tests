@@ -81,15 +81,15 @@ test "his shoes stay in sight through every opening step, however the cloth is s
   }
 }
 
-fn expect_shoes_in_sight(show: Show, seed: Int) {
-  for now in ragged_performance(show, seed).frames {
+fn expect_shoes_in_sight(show: Show, seed: Int, is_hasty: Bool = false) {
+  for now in ragged_performance(show, seed, is_hasty).frames {
     if now.tick % 5 != 0 or now.mind.is_committed() or now.seam.is_split() { continue }
     expect are_shoes_in_picture(now) and are_shoes_clear_of_cloth(now)
   }
 }
 
 test "his shoes stay in sight through the opening steps of a ragged show" (show: Show, seed: Int) {
-  expect_shoes_in_sight(show, seed)
+  expect_shoes_in_sight(show, seed, is_hasty: each(false, true))
 }
 
 test "his shoes stay in sight in a gala that once hid them" { expect_shoes_in_sight(:gala, 91) }

@@ -7,14 +7,20 @@ import ./understudy
 import ./vector { Vector }
 
 // A whole show, by a back half that keeps breaking off to hold any keys at all for up to 3 seconds.
-pub fn ragged_performance(show: Show, seed: Int) -> Performance {
+// A hasty one also taps Go at any moment, about once a second.
+pub fn ragged_performance(show: Show, seed: Int, is_hasty: Bool = false) -> Performance {
   var performance = Performance(show, seed), rng = random.new(seed)
   while not performance.is_over() {
-    for _ in 0..rng.below(200) { performance.advance(understudy.input_for(performance.now())) }
+    for _ in 0..rng.below(200) {
+      input = understudy.input_for(performance.now())
+      performance.advance(Input { ..input, says_go: is_hasty and rng.below(60) == 0 })
+    }
 
     legs = Vector { x: F64(rng.below(3) - 1), y: F64(rng.below(3) - 1) }
     input = Input(legs, is_kicking: rng.chance(0.2))
-    for _ in 0..rng.below(180) { performance.advance(input) }
+    for _ in 0..rng.below(180) {
+      performance.advance(Input { ..input, says_go: is_hasty and rng.below(60) == 0 })
+    }
   }
 
   performance

@@ -82,7 +82,9 @@ fn plain_notes(frames: [Frame]) -> List<Note> {
 }
 
 fn plain_outcome(frames: [Frame]) -> Outcome {
-  opening = frames[0].show.opening_ticks
+  usual = frames[0].show.opening_ticks
+  tap = frames[1..].find_where(now => now.input.says_go)
+  opening = if tap is some(index) { (index + 1).clamp(60, usual) } else { usual }
   for age in 1..opening + 120 {
     now = frames.get(age) else return :cut_short_by_clock
     if now.mind.age == 0 { return :talked_out_of(now.mind.routine) }
@@ -126,7 +128,7 @@ fn check_notes(frames: [Frame]) {
 }
 
 test "the notes match a plain reading of the recording, and the review" (show: Show, seed: Int) {
-  check_notes(ragged_performance(show, seed).frames)
+  check_notes(ragged_performance(show, seed, is_hasty: each(false, true)).frames)
 }
 
 test "a split can come on a routine's last tick, on the next one's first, or as he gives in" {

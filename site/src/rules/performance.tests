@@ -110,7 +110,7 @@ test "with the same keys, a retake is the same show, and so is a retake of that"
   seed: Int,
   picks: (u8, u8),
 ) {
-  original = ragged_performance(show, seed)
+  original = ragged_performance(show, seed, is_hasty: each(false, true))
   notes = notes_on(original.frames)
   var latest = copy original
   for pick in [picks.0, picks.1] {

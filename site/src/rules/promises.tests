@@ -12,7 +12,7 @@ fn as_he_sees_it(horse: Horse, x: F64, y: F64) -> (F64, F64) {
 }
 
 test "the warning follows the distance between the two recorded places" (show: Show, seed: Int) {
-  for now in ragged_performance(show, seed).frames {
+  for now in ragged_performance(show, seed, is_hasty: each(false, true)).frames {
     (x, y) = (now.horse.hind.x - now.horse.front.x, now.horse.hind.y - now.horse.front.y)
     expect x.hypot(y) < 1999.0
     if now.seam.is_split() { continue }
@@ -43,7 +43,7 @@ fn way(amount: F64) -> Int {
 }
 
 test "he dances the routine that he showed, unless an edge stops him" (show: Show, seed: Int) {
-  frames = ragged_performance(show, seed).frames
+  frames = ragged_performance(show, seed, is_hasty: each(false, true)).frames
   for tick in 1..frames.size {
     (was, now, mind) = (frames[tick - 1].horse, frames[tick].horse, frames[tick].mind)
     is_at_edge = now.front != stage.kept_within(now.front, stage.margin + 0.001)
