@@ -8,6 +8,7 @@ pub table Control | label: Str | symbol: Str {
   back            | "Back"     | "↓"
   right           | "Right"    | "→"
   kick            | "Kick"     | "Kick"
+  go              | "Go"       | "Go"
 }
 
 // These are physical keys, so WASD is in the same place on any layout.
@@ -17,6 +18,7 @@ pub table control_for(code: Str) -> Control? {
   "ArrowDown" or "KeyS"  => :back
   "ArrowRight" or "KeyD" => :right
   "Space"                => :kick
+  "KeyG"                 => :go
   else                   => none
 }
 
@@ -57,7 +59,7 @@ pub fn release_buttons() { @held.retain((holder, _) => holder is :keyboard(_)) }
 fn direction_keys() -> List<Text> {
   var keys = List<Text>()
   for holder, control in @held {
-    if control == :kick { continue }
+    if control is :kick | :go { continue }
     keys.push(match holder {
       :keyboard(code) => code
       :pointer(_) => "{control.label} button"

@@ -2,6 +2,7 @@
 import ./commentary
 import ./controls
 import ./metronome { Metronome }
+import ./rules/horse { Input }
 import ./rules/performance { Performance }
 import ./rules/routine { ticks_per_second }
 import ./rules/seam
@@ -30,6 +31,9 @@ var performance = Performance(:rehearsal, 0)
 // them up unseen.
 pub var count_in = 0
 
+// A tap may be over before the next tick, so it waits here for that one.
+var says_go = false
+
 pub live now = @performance.now()
 pub live recent_event = commentary.recent_event(@performance.frames, @now.tick)
 pub live is_retake = @performance.retaken_at is not none
@@ -56,8 +60,13 @@ pub fn back_to_the_notes() {
   @is_paused = false
 }
 
+pub fn say_go() {
+  if @scene == :stage and not @is_paused { @says_go = true }
+}
+
 fn go_on(take performance: Performance) {
   @performance = performance
+  @says_go = false
   @count_in = if @is_retake { count_in_ticks } else { 0 }
   @scene = :stage
   @is_paused = false
@@ -113,7 +122,11 @@ fn advance(ticks: Int) {
   @count_in -= counted
 
   recorded = @performance.frames.size
-  for _ in counted..ticks { @performance.advance(controls.input) }
+  for _ in counted..ticks {
+    @performance.advance(Input { ..controls.input, says_go: @says_go })
+    @says_go = false
+  }
+
   speaker.play(@performance.frames[recorded..], :in_costume)
 }
 

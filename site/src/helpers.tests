@@ -1,6 +1,7 @@
 // Steps and questions that the page tests share.
 import test_tabs { BrowserTab, becomes_true, css, open_tab, wait }
 import ./footwork { Feet, Foot }
+import ./rules/routine { ticks_per_second }
 import ./rules/vector { Vector }
 
 // Starts a show, and waits for the curtain to rise. Sound needs a real browser, which is slower.
@@ -12,6 +13,11 @@ pub fn start(title: Str, frame_rate: Int = 20, has_sound: Bool = false) -> Brows
   wait(1s)
   tab
 }
+
+// Plays from one tick to another. A key that goes down next counts from the tick after that.
+pub fn wait_between(earlier: Int, later: Int) { wait(1s * (later - earlier) / ticks_per_second) }
+
+pub fn gauge(tab: BrowserTab) -> Text { tab.texts(css(".routine"))[0] }
 
 // The arguments of one step in an element's transform, such as "rotate".
 pub fn transform_of(tab: BrowserTab, selector: Str, step: Str) -> List<F64> {

@@ -31,8 +31,7 @@ pub data Input {
   is_kicking: Bool = false,
   // Go has been pressed since the last tick. Keeping it down isn't another press.
   says_go: Bool = false,
-}
-  where legs == Vector {} or not keys.is_empty()
+} where legs == Vector {} or not keys.is_empty()
 
 // Holds the arrow keys for this direction.
 pub fn Input.new(legs: Vector, is_kicking: Bool = false) -> Input {

@@ -1,6 +1,6 @@
 .pad {
   display: grid;
-  grid-template: ". forward ." 2.6rem "left back right" 2.6rem "kick kick kick" 2.2rem / 3rem 3rem 3rem;
+  grid-template: ". forward ." 2.6rem "left back right" 2.6rem "go kick kick" 2.2rem / 3rem 3rem 3rem;
   gap: 0.35rem;
 }
 
@@ -21,12 +21,14 @@ button[aria-pressed="true"] { background: var(--gold); color: var(--night) }
 .back { grid-area: back }
 .right { grid-area: right }
 .kick { grid-area: kick; font-size: 0.9rem }
+.go { grid-area: go; font-size: 0.9rem }
 
-/* A wheel takes two buttons at once, so each thumb gets one axis. */
+/* A wheel takes two buttons at once, so each thumb gets one axis. Go is for the left thumb,
+   since most routines need the right one. */
 @media (pointer: coarse), (width < 52rem) {
   .pad {
     grid-template:
-      "left right . kick forward" 3.5rem
+      "go   go    . kick forward" 3.5rem
       "left right . kick back" 3.5rem
       / minmax(0, 4.5rem) minmax(0, 4.5rem) 1fr minmax(0, 4.5rem) minmax(0, 4.5rem);
   }

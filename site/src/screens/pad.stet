@@ -1,5 +1,6 @@
 // Buttons to hold in place of keys. They light up for the keyboard too.
 import ../controls { Control }
+import ../game
 
 pub view Pad() {
   <div class="pad" role="group" aria-label="Hind legs">
@@ -10,7 +11,10 @@ pub view Pad() {
         tabindex="-1"
         aria-label={control.label}
         aria-pressed={controls.is_held(control)}
-        on.pointerdown={controls.hold(:pointer(event.id), control)}
+        on.pointerdown={
+          controls.hold(:pointer(event.id), control)
+          if control == :go { game.say_go() }
+        }
         on.pointermove={}
         on.pointerup={controls.release(:pointer(event.id))}
         on.pointercancel={controls.release(:pointer(event.id))}

@@ -1,5 +1,8 @@
 import test_tabs { BrowserTab, css, wait }
-import ../helpers { place_of, retake_note, start, tear_the_costume, wait_for_the_replay }
+import ../helpers {
+  gauge, notes_in, place_of, retake_note, start, tear_the_costume, wait_between,
+  wait_for_the_replay,
+}
 
 with test_tabs
 
@@ -96,4 +99,35 @@ test "a tug ends with the key or button that made it, whatever else is down" {
   second.release(tab)
   wait(2500ms)
   expect tab.has_text(css(".routine"), "The {outcome}:")
+}
+
+test "on a phone held either way, one finger says Go while another trots" {
+  set_time_limit(120s)
+  (width, height) = each((390, 800), (800, 390))
+  tab = start("Dress Rehearsal", frame_rate: 4)
+  tab.resize(width, height)
+  buttons = tab.bounding_boxes(css(".pad button"))
+  expect buttons.size == 6
+  for button in buttons {
+    expect button.x >= 0.0 and button.x + button.width <= F64(width) and button.width >= 44.0
+    expect button.y >= 0.0 and button.y + button.height <= F64(height) and button.height >= 44.0
+  }
+
+  wait_between(0, 89)
+  tab.finger_down("Go", 20.0, 20.0)
+  tab.finger_down("Forward", 20.0, 20.0, finger: 2)
+  expect tab.texts(css(".pad [aria-pressed=true]")) == ["↑", "Go"]
+  wait_between(89, 90)
+  expect gauge(tab) == "The trot: in step"
+  wait_between(90, 209)
+  tab.finger_up(finger: 2)
+  wait_between(209, 359)
+  expect gauge(tab).starts_with("Opening step")
+  wait_between(359, 360)
+  expect gauge(tab).starts_with("The cancan")
+
+  tab.finger_up()
+  tear_the_costume(tab)
+  notes = notes_in(tab)
+  expect notes[0] == "0:00 trot danced, 100% in step" and notes[1].starts_with("0:03 cancan")
 }
