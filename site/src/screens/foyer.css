@@ -28,7 +28,7 @@ header p { color: var(--cream); font: italic 1.15rem / 1.35 var(--font-heading) 
 .billing { grid-area: 2 / 1 }
 .invitation { grid-area: 2 / 2; justify-self: end; color: #8c1410; font-weight: bold }
 
-.lessons { display: grid; grid-template-columns: repeat(auto-fit, minmax(15rem, 1fr)); gap: 1rem 2.5rem }
+.lessons { display: grid; grid-template-columns: repeat(auto-fit, minmax(12.5rem, 1fr)); gap: 1rem 2.5rem }
 
 @media (width < 52rem) {
   .poster { grid-template: "title" "trailer" "tickets" / minmax(0, 1fr) }

@@ -62,6 +62,16 @@ view HowToPlay() {
       </p>
     </section>
     <section>
+      <h2>"Say Go"</h2>
+      <p>
+        "Once you've read his step, tap "
+        <b>"G"</b>
+        " or the "
+        <b>"Go"</b>
+        " button. He stops waiting and dances, and the time saved stays on your clock. He always shows a step for a second first."
+      </p>
+    </section>
+    <section>
       <h2>"Tug"</h2>
       <p>
         "Yellow chalk points to your next mark, and pink means trouble. To talk him out of a step, "

@@ -33,6 +33,10 @@ test "the foyer tells of the notes and of retakes" {
   }
 }
 
+test "the foyer tells of Go" {
+  expect open_tab("/").has_text(css(".lessons"), "tap G or the Go button")
+}
+
 test "each card of the crib sheet draws the step that it names" {
   tab = open_tab("/")
   for i, routine in Routine.all {
