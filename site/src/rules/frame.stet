@@ -78,11 +78,12 @@ pub spec fn may_follow(earlier: Frame, later: Frame) -> Bool {
   stays_put = identical(later.horse.front, earlier.horse.front)
     and identical(later.horse.heading, earlier.horse.heading)
   felt = if earlier.seam.is_split() { Pull {} } else { earlier.horse.pull(later.input.legs) }
+  hears_go = later.input.says_go and not earlier.seam.is_split()
   is_strained = later.horse.strain() >= seam.warning_strain and not later.seam.is_split()
   later.tick == earlier.tick + 1
     and later.show == earlier.show
     and later.pull == felt
-    and mind.may_follow(earlier.mind, later.mind, later.pull, later.input.keys)
+    and mind.may_follow(earlier.mind, later.mind, later.pull, later.input.keys, hears_go)
     and seam.may_follow(earlier.seam, later.seam)
     and later.seam.is_warning() == is_strained
     and (later.mind.is_committed() or stays_put)

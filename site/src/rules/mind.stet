@@ -59,8 +59,14 @@ fn Mind.is_swayed_by(self, pull: Pull, keys: [Text]) -> Bool {
 
 // Either he carries on with the same routine, or he starts an opening step from its beginning. He
 // only starts one early after enough pull from a fresh tug, whose keys are then spent for as long
-// as they're held and the cloth is pulled.
-pub spec fn may_follow(earlier: Mind, later: Mind, pull: Pull, keys: [Text]) -> Bool {
+// as they're held and the cloth is pulled. Only a Go in an opening step brings its dance forward.
+pub spec fn may_follow(
+  earlier: Mind,
+  later: Mind,
+  pull: Pull,
+  keys: [Text],
+  hears_go: Bool,
+) -> Bool {
   is_fresh = every key in earlier.spent_keys { not keys.has(key) }
   is_enough = is_fresh and pull.force >= earlier.pull_needed()
   carries_on = later.age == earlier.age + 1 and later.routine == earlier.routine
@@ -71,7 +77,16 @@ pub spec fn may_follow(earlier: Mind, later: Mind, pull: Pull, keys: [Text]) -> 
     if gives_in or (earlier.spent_keys.has(key) and pull.force > 0) { later.spent_keys.has(key) }
   }
 
-  (carries_on or (later.age == 0 and may_start))
+  commits_at = if later.age == 0 {
+    earlier.opening_ticks
+  } else if hears_go {
+    min(max(later.age, shortest_opening), earlier.commits_at)
+  } else {
+    earlier.commits_at
+  }
+
+  ((carries_on and not earlier.is_finished()) or (later.age == 0 and may_start))
+    and later.commits_at == commits_at
     and counts_pull
     and spends_keys
     and later.opening_ticks == earlier.opening_ticks
@@ -81,7 +96,7 @@ pub spec fn may_follow(earlier: Mind, later: Mind, pull: Pull, keys: [Text]) -> 
 // that he'll go on to if this one is over. A Go is for the step that he's showing now, so it's lost
 // if he begins another.
 pub fn Mind.next(self, pull: Pull, keys: [Text], idea: Routine, hears_go: Bool = false) -> Mind {
-  claim may_follow(self, result, pull, keys)
+  claim may_follow(self, result, pull, keys, hears_go)
 
   // He can't be stubborn: a tug that's firm and long enough always works.
   claim if not @is_finished() and @is_swayed_by(pull, keys) and @pulled_for + 1 >= tug_ticks {

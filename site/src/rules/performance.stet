@@ -22,6 +22,8 @@ pub type Performance {
   claim @imaginations.size == @frames.size
   claim @frames.size >= 1 and @frames[0].tick == 0
   claim @frames[0].mind.age == 0 and @frames[0].mind.pulled_for == 0 and @frames[0].seam == Seam()
+  claim @frames[0].mind.opening_ticks == @frames[0].show.opening_ticks
+  claim @frames[0].mind.commits_at == @frames[0].show.opening_ticks
   claim every tick in 1..@frames.size { frame.may_follow(@frames[tick - 1], @frames[tick]) }
   // Each tick was played from the one before it and the keys alone, and none after the show's end.
   claim every tick in 1..@frames.size {

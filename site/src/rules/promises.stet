@@ -1,8 +1,10 @@
 // The game's promises, as a player would put them. Each is proved for every tick of every
 // performance, whatever keys are held. The numbers are written out on purpose, so that changing a
 // constant elsewhere can't quietly weaken a promise.
-import ./horse { Horse, leans_away }
+import ./frame { Frame }
+import ./horse { Horse, Input, leans_away }
 import ./performance { Performance, same_keys_same_show }
+import ./routine { Routine }
 
 // Whenever he's dancing a routine, he has first shown its opening step for a whole second, and has
 // kept to that routine since.
@@ -184,6 +186,67 @@ pub proof fn retake_repeats_the_original(
   if tick >= start { same_keys_same_show(original, retake, start, tick) }
 }
 
+// He's dancing just when the show's usual wait is over, or when he has been told to go in this very
+// step and has shown it for a second. So no press is kept from one routine for another.
+pub proof fn waits_until_told_to_go(performance: Performance, tick: Int) {
+  spec frames = performance.frames
+
+  require 0 <= tick < frames.size
+
+  spec age = frames[tick].mind.age
+  claim frames[tick].mind.is_committed()
+    == (age >= frames[tick].show.opening_ticks or (age >= 60 and is_told_to_go(performance, tick)))
+
+  wait_is_honest(performance, tick)
+}
+
+// Go has been pressed since this routine's first tick, with the costume still whole.
+pub spec fn is_told_to_go(performance: Performance, tick: Int) -> Bool {
+  require 0 <= tick < performance.frames.size
+
+  frames = performance.frames
+  any press in 1..=tick {
+    press > tick - frames[tick].mind.age
+      and frames[press].input.says_go
+      and frames[press - 1].seam.stitches > 0
+  }
+}
+
+// Hurried or not, he dances the routine that he was showing for exactly two seconds, unless he
+// gives in to a tug.
+pub proof fn dances_what_he_showed_in_full(performance: Performance, start: Int, tick: Int) {
+  spec frames = performance.frames
+
+  require 1 <= start <= tick < frames.size and tick <= start + 120
+  require not frames[start - 1].mind.is_committed() and frames[start].mind.is_committed()
+  require every later in start + 1..=tick { not gives_in_at(performance, later) }
+
+  spec now = frames[tick].mind
+  claim if tick < start + 120 {
+    now.is_committed() and now.routine == frames[start - 1].mind.routine
+  } else {
+    now.age == 0
+  }
+
+  claim if tick < start + 120 { now.age == now.commits_at + tick - start }
+
+  if tick > start { dances_what_he_showed_in_full(performance, start, tick - 1) }
+}
+
+// A press of Go makes no difference to that tick's pull, the hind legs' stride or his choice of
+// routine. While he's dancing, or after a split, it makes no difference at all.
+pub proof fn go_only_hurries(now: Frame, input: Input, idea: Routine) {
+  claim if now.next(Input { ..input, says_go: true }, idea) returns told
+      and now.next(Input { ..input, says_go: false }, idea) returns untold {
+    is_ignored = now.mind.is_committed() or now.seam.is_split()
+    told.pull == untold.pull
+      and identical(told.horse.hind_velocity, untold.horse.hind_velocity)
+      and told.mind.routine == untold.mind.routine
+      and told.mind.age == untold.mind.age
+      and (not is_ignored or identical(told.mind, untold.mind))
+  }
+}
+
 // Each of these shows, by induction, that a counter tells the truth about the frames before it.
 
 proof fn age_is_honest(performance: Performance, tick: Int) {
@@ -199,6 +262,22 @@ proof fn age_is_honest(performance: Performance, tick: Int) {
   }
 
   if tick > 0 { age_is_honest(performance, tick - 1) }
+}
+
+proof fn wait_is_honest(performance: Performance, tick: Int) {
+  spec frames = performance.frames
+
+  require 0 <= tick < frames.size
+
+  spec now = frames[tick].mind
+  claim now.opening_ticks == frames[tick].show.opening_ticks and now.commits_at <= now.opening_ticks
+  claim if is_told_to_go(performance, tick) {
+    now.commits_at <= max(now.age, 60)
+  } else {
+    now.commits_at == now.opening_ticks
+  }
+
+  if tick > 0 { wait_is_honest(performance, tick - 1) }
 }
 
 proof fn pull_count_is_honest(performance: Performance, tick: Int) {
