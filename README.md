@@ -92,13 +92,13 @@ the review says so in words.
 
 ## The rules that it keeps
 
-The proofs cover every performance, retakes included, whatever keys are held. They assume that playing a
-tick doesn't panic. Most are stated in [promises.stet](site/src/rules/promises.stet). Times are the game's
+The proofs cover every performance, retakes included, whatever keys are held or tapped. They assume that
+playing a tick doesn't panic. Most are stated in [promises.stet](site/src/rules/promises.stet). Times are the game's
 own, at 60 ticks a second. No proof says what reaches the screen, so each rule also says where its tests
 take over.
 
 1. **He shows a routine's opening step before committing to it.**
-   - Proved: he spends at least a second in that routine's opening step first, even after a tug, and
+   - Proved: he spends at least a second in that routine's opening step first, even after a tug or a Go, and
      doesn't travel or turn during one. From the step's eighth tick, his feet are in that routine's pose
      and no other's, as [telltales.stet](site/src/telltales.stet) describes them.
    - Only tested: the shoes are drawn in that pose in every show, and at one frame a second. They stay
@@ -138,8 +138,8 @@ take over.
      for, with its two places, its heading, the steps that the player saw, and its split.
 5. **A retake never changes the past.**
    - Proved: up to its start, a retake's frames are exactly the original's, however it's played on. So are
-     the rest, for as long as the same keys are held at each tick, and if they're held to the end, it ends
-     on the same tick.
+     the rest, for as long as the same keys are held and Go is tapped at the same ticks. If that goes on to
+     the end, it ends on the same tick.
    - Only tested: the page retakes the note that was chosen, from the performance that was on screen, and
      that performance is still there to go back to.
 6. **No retake changes your saved stars.**
@@ -152,9 +152,19 @@ take over.
      talked out of, as the review counts routines in step, routines, and changes of mind.
    - Only tested, against a plain reading of the recording: that each opening step has one note, and its
      time, routine, outcome, percentage and cause. So is the wording of the notes and the review.
+8. **Go only shortens the wait.**
+   - Proved: he's dancing just when the show's usual wait is over, or when he has shown the step for a second
+     and Go has been pressed since its first tick, before any split. So without Go every step has its usual
+     length, and no press is kept from one routine for another.
+   - Proved: unless he gives in to a tug, as in rule 2, or the show ends, he then dances the routine that he
+     was showing for exactly 120 ticks. On its own tick, a press makes no difference to the pull, the hind
+     legs' speed or his choice of routine. While he's dancing, or after a split, it leaves his timing alone too.
+   - Only tested: that the key and the button give one press, at the next tick, and none if they're kept down
+     or pressed in a pause, and that neither counts as a direction key. So is a hurried dance's score, and that
+     a show without Go plays and scores as it used to, which sixty shows are checked for, tick by tick.
 
 Everything else is tested and not proved: movement, marks, crashes, the review, the prompter's advice,
-pausing, touch, saved stars, and that each show can earn five stars. None of the seven rules rests on a
+pausing, touch, saved stars, and that each show can earn five stars. None of the eight rules rests on a
 check at run time.
 
 Stet's test tabs see no colors, opacity or CSS timing. So two tests read screens/stage.css, for a faded
@@ -173,8 +183,8 @@ All of it is in site/src.
 - screens/ has the foyer, the stage, and the replay with its notes, and sound/ has the band.
 - game.stet, screening.stet, controls.stet and scrapbook.stet hold the state.
 
-It uses Stet's look, icons, dialog and shortcuts. The held keys don't go through shortcuts, which
-doesn't report a key being let go. The captions aren't toasts, since they belong to a tick of the
+It uses Stet's look, icons, dialog and shortcuts. The held keys and Go don't go through shortcuts, which
+doesn't report a key being let go, as their buttons need to show. The captions aren't toasts, since they belong to a tick of the
 recording, and have to pause and rewind with it. The notes aren't a data_table, since they're a list of sentences
 in one fixed order, with nothing to sort or filter. They don't use list_keys either: each is two plain
 buttons that Tab reaches, last on the page, and the arrows are left to scroll their box.

@@ -228,6 +228,7 @@ pub proof fn dances_what_he_showed_in_full(performance: Performance, start: Int,
     now.age == 0
   }
 
+  // The induction needs to know how far through the dance he is.
   claim if tick < start + 120 { now.age == now.commits_at + tick - start }
 
   if tick > start { dances_what_he_showed_in_full(performance, start, tick - 1) }
