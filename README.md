@@ -48,8 +48,8 @@ retakes. The dance is the usual one, the time saved stays on your clock, and the
   which is rule 1 below. After an earlier tap he dances as soon as that second is up.
 - A press is for the step that's on the screen as you make it. If you tug him out of that step, even on the
   same tick, the new one has its full wait. Keeping Go down hurries nothing more.
-- A press while he's dancing, up to and including his last tick, does nothing and isn't kept for later. Nor is
-  one after a split, in a pause or off the stage.
+- A press while he's dancing, up to and including his last tick, does nothing and isn't kept for later. The same
+  goes for one after a split, in a pause or off the stage.
 - As the curtain rises, and in a retake's count-in, he's already in an opening step, so a press hurries it,
   even if you then pause. Starting again forgets the press.
 - Go isn't a pull or a direction key, and doesn't move your legs. Like WASD, G is a place on the keyboard.
@@ -183,8 +183,9 @@ All of it is in site/src.
 - screens/ has the foyer, the stage, and the replay with its notes, and sound/ has the band.
 - game.stet, screening.stet, controls.stet and scrapbook.stet hold the state.
 
-It uses Stet's look, icons, dialog and shortcuts. The held keys and Go don't go through shortcuts, which
-doesn't report a key being let go, as their buttons need to show. The captions aren't toasts, since they belong to a tick of the
+It uses Stet's look, icons, dialog and shortcuts. The held keys don't go through shortcuts, which
+doesn't report a key being let go. Nor does G, since its button stays lit while it's down.
+The captions aren't toasts, since they belong to a tick of the
 recording, and have to pause and rewind with it. The notes aren't a data_table, since they're a list of sentences
 in one fixed order, with nothing to sort or filter. They don't use list_keys either: each is two plain
 buttons that Tab reaches, last on the page, and the arrows are left to scroll their box.
