@@ -92,76 +92,76 @@ the review says so in words.
 
 ## The rules that it keeps
 
-The proofs cover every performance, retakes included, whatever keys are held or tapped. They assume that
-playing a tick doesn't panic. Most are stated in [promises.stet](site/src/rules/promises.stet). Times are the game's
-own, at 60 ticks a second. No proof says what reaches the screen, so each rule also says where its tests
-take over.
+The proofs cover every performance, retakes included, whatever keys are held or tapped. Most are stated in
+[promises.stet](site/src/rules/promises.stet). They assume that playing a tick, or working out the notes and
+the review, doesn't panic. Times are the game's own, at 60 ticks a second.
+
+The proofs are about the game's record of each tick, which is called a frame. For every rule, these are only tested:
+
+- that your keys and buttons reach the game, and that the screen shows what's recorded;
+- how far behind him, and how far to one side, you are. That's worked out from your two places on the stage;
+- that when he's dancing a routine, he moves as its name says.
 
 1. **He shows a routine's opening step before committing to it.**
-   - Proved: he spends at least a second in that routine's opening step first, even after a tug or a Go, and
-     doesn't travel or turn during one. From the step's eighth tick, his feet are in that routine's pose
-     and no other's, as [telltales.stet](site/src/telltales.stet) describes them.
-   - Only tested: the shoes are drawn in that pose in every show, and at one frame a second. They stay
-     in the picture and clear of the cloth, with the player up to 1.6 m to one side and 3 m behind him,
-     and no gauge, caption or button covers them in 37 sizes of window, from 320 by 240 up. No hoof or
-     hind leg is drawn over them, and the curtain is clear of them by the first tick. He then moves as
-     the routine's name says.
-     A retake starts at an opening step's first tick, with no curtain, so all of the step is seen.
-   - After a split he carries on alone, and the player can no longer count on seeing his feet.
+   - Proved: he stands on the spot in that routine's opening step for at least a second first, even after a tug
+     or a Go. From the step's eighth tick, his feet are in that routine's pose and no other's, as
+     [telltales.stet](site/src/telltales.stet) describes them.
+   - Only tested: you can see his shoes in that pose, in every show, and even if the screen is drawn only once a
+     second. They stay in the picture with you up to 1.6 m to one side and 3 m behind him. Neither the cloth, the
+     curtain nor your own legs cover them. Nor does a gauge, caption or button, in 37 sizes of window from
+     320 by 240 up. A retake shows the whole of its first step.
+   - After a split he carries on alone, and you can no longer count on seeing his feet.
 2. **He changes his mind only under enough pull.**
-   - Proved: he never drops a routine unless he has just felt a pull of at least 32 cm for a fifth of a
-     second. For as much of that time as he was dancing, the pull was at least 58 cm and the strain
-     warning was on. A pull needs an unsplit costume, is never more than the strain, and needs a held
-     key that takes the player further from their place. So just being dragged is never one, but once
-     such a key is held, the stretch from being dragged counts too.
-   - Proved: once he has given in, he doesn't again for as long as the player keeps pulling, and holds
-     any one of the direction keys that were down at the time.
-   - Only tested: working out which way the player is from their place, a pull's exact size and
-     direction, that a tug is over once its keys are up, that a fresh one that's held long enough does
-     sway him, and that the keys and buttons reach the game.
+   - Proved: he never drops a routine unless you've just pulled by at least 32 cm for a fifth of a second. While
+     he's dancing, the pull has to be 58 cm, with the strain warning on.
+   - Proved: you pull only while the costume is whole and you hold a key that takes you further from your place.
+     A pull is never more than the cloth's stretch. Being dragged isn't a pull, but once you hold such a key,
+     the stretch from being dragged counts too.
+   - Proved: once he has given in, he doesn't again while you keep pulling and hold any of the direction keys
+     that were down at the time.
+   - Only tested: a pull's exact size and direction, that a tug is over once its keys are up, and that a fresh
+     one that's held long enough does sway him.
 3. **The costume splits only after the strain warning has appeared.**
    - Proved: the costume starts whole, and no stitch goes unless the warning has been on for the last
-     three quarters of a second. From the first tick until a split, the warning is on just when the
-     recorded positions stretch the cloth by 58 cm, give or take 0.1 mm. That proof starts from where the
-     player is as Gerald would see it, and assumes that it's within 20 m.
-   - Only tested: working out that view from their places on the stage, since the prover can't follow a
-     sine, and the 20 m. So is the banner: it's up while the warning is on, in every show, even at one
-     frame a second, it fits those same windows, and its words can be made out.
-   - A retake can begin with most of those three quarters of a second already gone. Its count-in is longer
-     than that. That it stands still, and shows the warning throughout, is only tested.
+     three quarters of a second. Until a split, the warning is on whenever the cloth is stretched by 58 cm or
+     more, give or take 0.1 mm, and at no other time. That proof assumes that you're within 20 m of him, which is
+     only tested.
+   - Only tested: the warning's banner is up while it's on, in every show, even if the screen is drawn only once a
+     second. It fits those 37 windows, and its words can be made out.
+   - A retake can begin just before a stitch goes. That the game then stands still for the count-in, and shows
+     the warning throughout, is only tested.
 4. **The replay uses exactly the recorded positions.**
    - Proved, partly in [performance.stet](site/src/rules/performance.stet) and
-     [replay.stet](site/src/rules/replay.stet): each tick adds one frame to the recording, in its place,
-     and no frame ever changes. A replay holds those same frames and gives one back untouched, wherever
-     you seek.
-   - Only tested: the page replays the performance that was just given, and draws the frame that's asked
-     for, with its two places, its heading, the steps that the player saw, and its split.
+     [replay.stet](site/src/rules/replay.stet): each tick is recorded, in order, and no frame ever changes.
+     Wherever you seek, the replay gives back that tick's frame, untouched.
+   - Only tested: the page replays the performance that you've just given, and both pictures draw that frame.
 5. **A retake never changes the past.**
-   - Proved: up to its start, a retake's frames are exactly the original's, however it's played on. So are
-     the rest, for as long as the same keys are held and Go is tapped at the same ticks. If that goes on to
-     the end, it ends on the same tick.
-   - Only tested: the page retakes the note that was chosen, from the performance that was on screen, and
+   - Proved: up to its start, a retake is exactly the original, however you play on. It stays the same for as
+     long as you hold the same keys and tap Go at the same ticks. If you do so to the end, it ends on the same tick.
+   - Only tested: the page retakes the note that you chose, from the performance that was on screen, and
      that performance is still there to go back to.
 6. **No retake changes your saved stars.**
-   - Proved, in [app.stet](site/src/app.stet) and [scrapbook.stet](site/src/scrapbook.stet): one function
-     saves stars, and it's never given a retake. A retake stays one however it's played on, and a fresh
-     show isn't one.
-   - Only tested: that a fresh show's stars are saved.
+   - Proved, in [app.stet](site/src/app.stet) and [scrapbook.stet](site/src/scrapbook.stet): a performance
+     that's marked as a retake keeps that mark, and is never handed in to have its stars saved. A fresh show
+     has no such mark.
+   - Only tested: that **Take it from here** and **R** start a performance that has the mark, and that a fresh
+     show saves the stars that it earned.
 7. **The notes agree with the review.**
-   - Proved, in [notes.stet](site/src/rules/notes.stet): as many notes say danced, danced or fumbled, and
-     talked out of, as the review counts routines in step, routines, and changes of mind.
-   - Only tested, against a plain reading of the recording: that each opening step has one note, and its
-     time, routine, outcome, percentage and cause. So is the wording of the notes and the review.
+   - Proved, in [notes.stet](site/src/rules/notes.stet): they have the same totals for routines danced in step,
+     routines finished, and changes of mind.
+   - Only tested: that those totals are right, and that each opening step has one note, with the right time,
+     routine, outcome, percentage and cause. So is the wording of the notes and the review.
 8. **Go only shortens the wait.**
-   - Proved: he's dancing just when the show's usual wait is over, or when he has shown the step for a second
-     and Go has been pressed since its first tick, before any split. So without Go every step has its usual
-     length, and no press is kept from one routine for another.
-   - Proved: unless he gives in to a tug, as in rule 2, or the show ends, he then dances the routine that he
-     was showing for exactly 120 ticks. On its own tick, a press makes no difference to the pull, the hind
-     legs' speed or his choice of routine. While he's dancing, or after a split, it leaves his timing alone too.
-   - Only tested: that the key and the button give one press, at the next tick, and none if they're kept down
-     or pressed in a pause, and that neither counts as a direction key. So is a hurried dance's score, and that
-     a show without Go plays and scores as it used to, which sixty shows are checked for, tick by tick.
+   - Proved: he starts dancing when the show's usual wait is over. If you press Go during that step, before any
+     split, he starts as soon as he has shown it for a second. Nothing else starts him early, and no press is
+     kept for a later step.
+   - Proved: he then dances the routine that he was showing for exactly 120 ticks, unless you tug him out of it
+     or the show ends. A press while he's dancing, or after a split, leaves his timing alone.
+   - Proved: on the tick that you press it, Go changes neither your pull nor your legs' speed.
+   - Only tested: that a press changes nothing else, such as where you stand, how a dance is scored or which
+     routine he thinks of next. So is that a tap gives one press, that keeping Go down or pressing it in a pause
+     gives no more, and that it isn't a direction key. Sixty shows without Go are checked, tick by tick, to play
+     and score as they did before it was added.
 
 Everything else is tested and not proved: movement, marks, crashes, the review, the prompter's advice,
 pausing, touch, saved stars, and that each show can earn five stars. None of the eight rules rests on a
