@@ -50,3 +50,56 @@ that breaks SPEC.md's three rules.
   star. One obedient rehearsal ended at tick 5047, and not 4800. It's deliberate, but only the code says so.
 - **Should P be a place on the keyboard, as WASD and G are?** In a Russian layout, that key doesn't pause.
   Escape does.
+
+## 2027-01-09, at c4e39a5
+
+This second look went where the one above didn't. It found two small bugs, and neither affects a score. I found no
+lost stars or panic. The code hasn't changed, so the three bugs above are still open.
+
+### What I tried
+
+- **The rules:** each of the crib's nine answers, pressed early, on time and late; 450 shows by the understudy, who
+  gets five stars in most; and the cause of each crash in 400 obedient rehearsals, none of which lost a stitch.
+- **The built page in Chromium:** two tabs at once; leaving the page during a show and coming back; storage that's
+  refused; no Web Audio; high contrast and reduced motion; Caps Lock, Tab and a held Enter; turning a phone with a
+  finger down; and 31 rounds of retaking and giving up, after which memory had hardly grown.
+- **The layout,** in sizes that include large phones and a tablet: whether it holds still as the words change,
+  whether the marked note can hide another, and whether choosing a note brings the horse into sight.
+- **The sound,** by measuring it. It didn't clip in one show and its replay. I didn't listen to it.
+- `stet run --watch` and `stet release` do as README.md says, and the released site plays a show and a retake.
+- Touch was emulated. I didn't try a real phone or another browser.
+
+### Bugs
+
+1. **On a phone held sideways, the picture jumps as the words beside it change.**
+   - Input: at 667 by 375, start the Dress Rehearsal, hold nothing, and watch the floor for ten seconds.
+   - Right: the picture keeps its size and place. The player steers by small movements in it, so one that
+     nobody made is misleading.
+   - Seen: at ticks 150, 270, 420 and 540, just as each dance starts and ends, it snaps between 232 and 250 pixels
+     high, and the player's hooves jump by about 13 pixels in one frame. Each time, the prompter's words have gone
+     between two lines and one. It does the same at 568 by 320, and at 800 by 390 from tick 270. It held still at
+     390 by 800 and 1280 by 800.
+   - The replay does it too. At 932 by 430, the picture, the slider and the notes all drop by 17 pixels while the
+     caption says "Second thoughts about a left sidestep".
+2. **Sound that's turned on in another tab shows as on, but stays silent.**
+   - Input: open the page, press M to turn the sound off, and start the Matinée. Open the page in a second tab, and
+     press M there. Go back to the first, and choose "On with the show".
+   - Right: the band plays, or else the button shows that the sound is off.
+   - Seen: the button shows that it's on, and offers "Turn the sound off", but not one note is played for the rest
+     of the show, or in its replay. The next show has sound.
+
+### For the owner to decide
+
+- **Should a key that's down as a pause ends count?** It doesn't, so a pause during a dance can cost that dance.
+  In the Gala Night, dance the cancan, and hold ↑ from tick 266 to the end of the gallop: it's danced, 100%. Do the
+  same, but press P and then Escape at tick 296, with ↑ still down: it's "Fumbled, 32% in step, too far behind:
+  hold ↑ early", and three stitches go. Pressing ↑ afresh on the pause screen gives the same. I sent no repeats of ↑
+  after Escape, since a keyboard repeats only its latest key. Tests show that it's deliberate, but neither the
+  page nor README.md tells the player to press the key again, and a retake's count-in does accept a held key.
+- **Should the prompter warn of a crash that he can see coming?** README.md admits to a crash in one obedient
+  rehearsal in five, and I got 75 in 400. But 58 of their 85 crashes came in a dance that his own look ahead said
+  would crash, and 38 of those in one that he'd had the player tug Gerald into. In `obedient_rehearsal(21)`, the
+  tug leads to a reverse at tick 1734, he says only "Get ready to hold ↓", and a prop falls at tick 1942.
+- **Should a prop fall when the horse's middle goes through it?** Only the two actors can knock one over. In the
+  recording of `understudy.perform(:rehearsal, 95)`, a sidestep takes the milk churn between them at tick 2141.
+  It stays up, and the show earns "Finish without a crash". That happened once in 1,200 shows.
