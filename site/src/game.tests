@@ -1,10 +1,9 @@
 // Retakes and Go, as they're played on the page.
 import test_tabs { BrowserTab, becomes_true, css, role, wait }
 import ./helpers {
-  feet_in, gauge, in_note, notes_in, place_of, retake_note, start, tear_the_costume, wait_between,
+  feet_in, gauge, in_note, notes_in, place_of, retake_note, shows, start, tear_the_costume, wait_between,
   wait_for_the_replay,
 }
-import ./rules/frame { Frame }
 import ./rules/helpers as rule_helpers { Hold, played_out }
 import ./rules/horse { Input }
 import ./rules/routine { Routine, dance_ticks }
@@ -13,17 +12,6 @@ import ./rules/vector { Vector }
 import ./telltales { looks_like }
 
 with test_tabs
-
-// Whether the stage has both halves, the marks, the stitches and his opening step as in this frame.
-fn shows(tab: BrowserTab, now: Frame) -> Bool {
-  (hind, partner) = (now.horse.hind, now.horse.relative(now.horse.hind))
-  progress = "width: {(now.mind.progress() * 100.0).round()}%;"
-  tally = ["{now.marks_hit} of {now.show.marks().size}", "{now.seam.stitches}"]
-  place_of(tab, ".floor").distance_to(Vector { x: -hind.x, y: hind.y }) < 0.1
-    and place_of(tab, ".partner").distance_to(Vector { x: -partner.x, y: partner.y }) < 0.1
-    and tab.texts(css(".tally dd"))[..2] == tally
-    and tab.attribute(css(".routine .level"), "style") == progress
-}
 
 fn sign(tab: BrowserTab) -> List<Text> { tab.texts(css(".stage .retake")) }
 

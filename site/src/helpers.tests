@@ -1,6 +1,7 @@
 // Steps and questions that the page tests share.
 import test_tabs { BrowserTab, becomes_true, css, open_tab, wait }
 import ./footwork { Feet, Foot }
+import ./rules/frame { Frame }
 import ./rules/routine { ticks_per_second }
 import ./rules/vector { Vector }
 
@@ -30,6 +31,17 @@ pub fn transform_of(tab: BrowserTab, selector: Str, step: Str) -> List<F64> {
 pub fn place_of(tab: BrowserTab, selector: Str) -> Vector {
   numbers = transform_of(tab, selector, "translate")
   Vector { x: numbers[0], y: numbers[1] }
+}
+
+// Whether the stage has both halves, the marks, the stitches and his opening step as in this frame.
+pub fn shows(tab: BrowserTab, now: Frame) -> Bool {
+  (hind, partner) = (now.horse.hind, now.horse.relative(now.horse.hind))
+  progress = "width: {(now.mind.progress() * 100.0).round()}%;"
+  tally = ["{now.marks_hit} of {now.show.marks().size}", "{now.seam.stitches}"]
+  place_of(tab, ".floor").distance_to(Vector { x: -hind.x, y: hind.y }) < 0.1
+    and place_of(tab, ".partner").distance_to(Vector { x: -partner.x, y: partner.y }) < 0.1
+    and tab.texts(css(".tally dd"))[..2] == tally
+    and tab.attribute(css(".routine .level"), "style") == progress
 }
 
 // Reads a pair of his shoes back from the picture.

@@ -1,8 +1,12 @@
 // What a pause does to the keys.
-import test_tabs { BrowserTab, css, wait }
+import random
+import test_tabs { BrowserTab, css, role, wait }
 import ../helpers {
-  notes_in, retake_note, start, tear_the_costume, wait_between, wait_for_the_replay,
+  notes_in, retake_note, shows, start, tear_the_costume, wait_between, wait_for_the_replay,
 }
+import ../rules/horse { Input }
+import ../rules/performance { Performance }
+import ../rules/vector { Vector }
 
 with test_tabs
 
@@ -89,4 +93,85 @@ test "pauses change nothing for a player who holds ← all through a show or a r
   wait_for_the_replay(tab)
   expect tab.has_text(css(".story"), "counted 1 change of mind")
   expect tab.attribute("Place in the replay", "max") == "421"
+}
+
+type Key = up | down | s | left | d | space
+
+fn input_from(down: [Key]) -> Input {
+  Input {
+    legs: Vector {
+      x: push(down, [:d]) - push(down, [:left]),
+      y: push(down, [:up]) - push(down, [:down, :s]),
+    },
+    keys: down.filter(key => key != :space).map(key => "{key.name}"),
+    is_kicking: down.has(:space),
+  }
+}
+
+fn push(down: [Key], keys: [Key]) -> F64 {
+  if keys.any(key => down.has(key)) { 1.0 } else { 0.0 }
+}
+
+// Up to two keys go down, or come up if they're down already.
+fn switch_keys(tab: BrowserTab, edit down: List<Key>, edit rng: random.Rng) {
+  for _ in 0..rng.below(3) {
+    key = Key.all[rng.below(Key.all.size)]
+    if down.has(key) {
+      tab.key_up(key.name)
+      down.retain(other => other != key)
+    } else {
+      tab.key_down(key.name)
+      down.push(key)
+    }
+  }
+}
+
+type Pausing = by_p | by_escape | by_mouse | by_leaving
+
+fn Pausing.begin(self, tab: BrowserTab, edit down: List<Key>) {
+  match self {
+    :by_p => tab.press("p")
+    :by_escape => tab.press("escape")
+    :by_mouse => tab.click("Pause")
+    :by_leaving => {
+      tab.hide()
+      tab.show()
+      for key in take replace(edit down, []) { tab.key_up(key.name) }
+    }
+  }
+}
+
+test "the legs obey just the keys that are down, whatever pauses there are" {
+  set_time_limit(120s)
+  var rng = random.new(each(0..4))
+  tab = start("Gala Night", frame_rate: 4)
+  if each(false, true) {
+    tear_the_costume(tab)
+    retake_note(tab, 1)
+    wait(2s)
+  }
+
+  // The model knows nothing of pauses. These ticks are over before he has had a random idea.
+  var model = Performance(:gala, 0), down = List<Key>()
+  for _ in 0..12 {
+    switch_keys(tab, edit down, edit rng)
+    play(tab, 10, down, edit model)
+    Pausing.all[rng.below(Pausing.all.size)].begin(tab, edit down)
+    switch_keys(tab, edit down, edit rng)
+
+    // Space presses the button that has the focus, so it may have ended the pause already.
+    if tab.count(role(:dialog)) == 1 {
+      wait(1s)
+      if rng.chance(0.5) { tab.click("On with the show") } else { tab.press("escape") }
+    }
+
+    play(tab, 20, down, edit model)
+  }
+}
+
+fn play(tab: BrowserTab, ticks: Int, down: [Key], edit model: Performance) {
+  wait_between(0, ticks)
+  for _ in 0..ticks { model.advance(input_from(down)) }
+  expect shows(tab, model.now())
+  expect tab.attribute("Kick", "aria-pressed") == "{down.has(:space)}"
 }
