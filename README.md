@@ -54,6 +54,15 @@ retakes. The dance is the usual one, the time saved stays on your clock, and the
   even if you then pause. Starting again forgets the press.
 - Go isn't a pull or a direction key, and doesn't move your legs. Like WASD, G is a place on the keyboard.
 
+## Pausing
+
+- A direction key or Space that's down as a pause ends counts from the next tick, whether it went down before
+  the pause or during it. So if you keep the same keys down, a pause changes nothing, in any show or retake.
+- A pause lets go of the touch buttons, so press them afresh. Go needs a fresh press too.
+- Leaving the window pauses the game, and lets go of everything.
+- A fresh show begins with nothing held, even after **Start over**. A key that's still down from before it counts
+  once it repeats or is pressed again, and a pause doesn't change that.
+
 ## The director's notes
 
 The replay's screen has a note for each opening step that he began before any split, with its time, its
@@ -77,8 +86,7 @@ the review says so in words.
 
 - The game stands still for a count-in of two seconds, with the curtain up. Keys that are held by its end
   count from the next tick, even if they went down before it began, though Go needs a fresh press. A pause
-  starts the count again, and lets go of the touch buttons. On a very slow machine the count slows down, as
-  the game does.
+  starts the count again. On a very slow machine the count slows down, as the game does.
 - The show then goes on to its end. Given the same keys and taps of Go, Gerald has the same ideas.
 - The stage and the review say that it's a retake. Its stars are shown, but never saved.
 - **R** starts the same retake again, on its stage or its pause screen, and does nothing anywhere else. The

@@ -79,17 +79,14 @@ pub fn leave() {
   screening.stop()
 }
 
+// The keys that are down stay down, and the pause screen goes on listening for them.
 pub fn pause() {
   @is_paused = @scene == :stage
   if @count_in > 0 { @count_in = count_in_ticks }
-  if @is_retake { controls.release_buttons() } else { controls.release_all() }
+  controls.release_buttons()
 }
 
-// A pause lets go of the keys, unless a count-in follows it.
-pub fn resume() {
-  @is_paused = false
-  if @count_in == 0 { controls.release_all() }
-}
+pub fn resume() { @is_paused = false }
 
 // A key that's let go in another window is never reported, and the show shouldn't go on unwatched.
 task pause_when_away {

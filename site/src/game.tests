@@ -116,12 +116,11 @@ test "a key that's down at the end of the count-in counts from the next tick, wh
   expect shows(tab, frames[30])
 }
 
-test "a key that has been let go doesn't count, and a pause after the count-in lets go of any" {
+test "a key that has been let go during a count-in doesn't count" {
   tab = start("Matinée", frame_rate: 4)
   tear_the_costume(tab)
   retake_note(tab, 1)
-  moment = each("in the count", "in a pause", "in another window", "after the count")
-  if moment == "after the count" { wait(2s) }
+  moment = each("in the count", "in a pause", "in another window")
   tab.key_down("left")
   if moment == "in another window" {
     tab.hide()

@@ -39,6 +39,6 @@ pub view Intermission() {
 fn press(event: KeyEvent) {
   // A key that has been down since before the pause mustn't end it.
   if event.repeat and event.key is "Escape" | " " { event.prevent_default() }
-  if not game.is_retake or controls.hold_key(event) { return }
+  if controls.hold_key(event) or not game.is_retake { return }
   if not event.repeat and @listener.press(event, commands) is not none { game.retake_again() }
 }

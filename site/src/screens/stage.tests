@@ -305,11 +305,12 @@ test "his shoes can be made out on a small phone that's turned sideways" {
   expect tab.bounding_box(css(".partner .left-leg .upper")).width > 10.0
 }
 
-test "a pause stops the clock, and lets go of the keys" {
+test "a pause stops the clock, and only leaving the window lets go of the keys" {
   tab = start("Dress Rehearsal")
   wait(200ms)
   tab.key_down("left")
-  match each("button", "key", "away") {
+  way = each("button", "key", "away")
+  match way {
     "button" => tab.click("Pause")
     "key" => tab.press("escape")
     else => {
@@ -322,7 +323,7 @@ test "a pause stops the clock, and lets go of the keys" {
   tab.click("On with the show")
   wait(1500ms)
   expect tab.texts(css(".tally dd")) == ["0 of 4", "10", "1:19"]
-  expect place_of(tab, ".partner").x == 0.0
+  expect (place_of(tab, ".partner").x == 0.0) == (way == "away")
 }
 
 test "holding Escape a little too long doesn't undo the pause" {
