@@ -59,6 +59,7 @@ retakes. The dance is the usual one, the time saved stays on your clock, and the
 - A direction key or Space that's down as a pause ends counts from the next tick, whether it went down before
   the pause or during it. So if you keep the same keys down, a pause changes nothing, in any show or retake.
 - A pause lets go of the touch buttons, so press them afresh. Go needs a fresh press too.
+- Pause, the sound button and the pause screen's buttons each take a tap whatever other fingers are down.
 - Leaving the window pauses the game, and lets go of everything.
 - A fresh show begins with nothing held, even after **Start over**. A key that's still down from before it counts
   once it repeats or is pressed again, and a pause doesn't change that.

@@ -4,6 +4,7 @@ import widgets/shortcuts { Command }
 import ../controls
 import ../game
 import ./crib { Crib }
+import ./tap_button { TapButton }
 
 // A key that's pressed in a dialog doesn't reach the page's own shortcuts.
 const commands = [Command { id: true, label: "Take it again", keys: "r" }]
@@ -21,15 +22,15 @@ pub view Intermission() {
     <div class="stack">
       <h2>"Intermission"</h2>
       <div class="row">
-        <button class="primary" autofocus on.click={game.resume()}>"On with the show"</button>
+        <TapButton class="primary" autofocus on.press={game.resume()}>"On with the show"</TapButton>
         if game.is_retake {
-          <button aria-keyshortcuts="R" on.click={game.retake_again()}>
+          <TapButton aria-keyshortcuts="R" on.press={game.retake_again()}>
             "Take it again" <kbd aria-hidden="true">"R"</kbd>
-          </button>
-          <button on.click={game.back_to_the_notes()}>"Back to the notes"</button>
+          </TapButton>
+          <TapButton on.press={game.back_to_the_notes()}>"Back to the notes"</TapButton>
         }
-        <button on.click={game.begin(game.now.show)}>"Start over"</button>
-        <button on.click={game.leave()}>"Choose a show"</button>
+        <TapButton on.press={game.begin(game.now.show)}>"Start over"</TapButton>
+        <TapButton on.press={game.leave()}>"Choose a show"</TapButton>
       </div>
       <Crib/>
     </div>

@@ -1,12 +1,13 @@
 import icons { Icon }
 import ../sound/speaker
+import ./tap_button { TapButton }
 
 pub view MuteButton() {
-  <button
+  <TapButton
     class="icon"
     aria-label={if speaker.is_muted { "Turn the sound on" } else { "Turn the sound off" }}
-    on.click={speaker.toggle()}
+    on.press={speaker.toggle()}
   >
     <Icon name={if speaker.is_muted { icons.volume_x } else { icons.volume_2 }}/>
-  </button>
+  </TapButton>
 }

@@ -10,6 +10,7 @@ import ./gauges { RoutineGauge, StrainGauge, Tally }
 import ./intermission { Intermission }
 import ./mute { MuteButton }
 import ./pad { Pad }
+import ./tap_button { TapButton }
 
 pub view Stage() {
   <section class="stage" aria-label="On stage">
@@ -18,9 +19,9 @@ pub view Stage() {
       <Tally now={game.now}/>
       <div class="row">
         <MuteButton/>
-        <button class="icon" aria-label="Pause" on.click={game.pause()}>
+        <TapButton class="icon" aria-label="Pause" on.press={game.pause()}>
           <Icon name={icons.pause}/>
-        </button>
+        </TapButton>
       </div>
     </header>
     <div class="gauges">
