@@ -1,0 +1,56 @@
+// The pictures hold still while the words beside them change.
+import test_tabs { BoundingBox, BrowserTab, css }
+import ../helpers { start, wait_between, wait_for_the_replay }
+
+with test_tabs
+
+fn is_inside(inner: BoundingBox, outer: BoundingBox) -> Bool {
+  outer.x <= inner.x
+    and inner.x + inner.width <= outer.x + outer.width
+    and outer.y <= inner.y
+    and inner.y + inner.height <= outer.y + outer.height
+}
+
+// The stage's picture, once the prompter's words have been seen to be whole and clear of it.
+fn stage_picture(tab: BrowserTab, width: Int, height: Int) -> BoundingBox {
+  [picture, prompt, words] =
+    tab.bounding_boxes(css(".inside, .prompt, .prompt > span")) else panic("the stage lacks a part")
+  window = BoundingBox { x: 0.0, y: 0.0, width: F64(width), height: F64(height) }
+  expect is_inside(words, prompt) and is_inside(prompt, window) and not words.overlaps(picture)
+  picture
+}
+
+// The replay's two pictures and its slider, measured from the top of the page.
+fn replay_parts(tab: BrowserTab) -> List<BoundingBox> {
+  boxes = tab.bounding_boxes(css(".seats, .caption, .screen, input, figure"))
+  (page, caption, parts) = (boxes[0], boxes[1], boxes[2..])
+  expect is_inside(caption, page) and not caption.overlaps(parts[0])
+  parts.map(part => BoundingBox { ..part, y: part.y - page.y })
+}
+
+test "the pictures keep their size and place all through a rehearsal and its replay" {
+  set_time_limit(120s)
+  (width, height) = each((568, 320), (667, 375), (800, 390), (932, 430), (390, 800), (1280, 800))
+  tab = start("Dress Rehearsal", frame_rate: 4)
+  tab.resize(width, height)
+  picture = stage_picture(tab, width, height)
+  var tick = 0
+  while tab.texts(css(".strain")) != ["The cloth: split"] {
+    if tick == 560 { tab.key_down("left") }
+    wait_between(tick, tick + 40)
+    tick += 40
+    expect stage_picture(tab, width, height) == picture
+  }
+
+  wait_for_the_replay(tab)
+  tab.click("Pause the replay")
+  parts = replay_parts(tab)
+  var captions = Set<Text>()
+  for shown in 0..=tick + 160 by 50 {
+    tab.type("Place in the replay", "{shown}")
+    captions.add(tab.texts(css(".caption")).join(""))
+    expect replay_parts(tab) == parts
+  }
+
+  expect captions.has("Second thoughts about a left sidestep")
+}
