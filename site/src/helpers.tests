@@ -15,6 +15,17 @@ pub fn start(title: Str, frame_rate: Int = 20, has_sound: Bool = false) -> Brows
   tab
 }
 
+// These are two common phones, and then every pairing from a zoomed-in laptop to a large window.
+// The layout changes at a width of 832 and a height of 480, and when the window is upright.
+pub fn window_sizes() -> List<(Int, Int)> {
+  var sizes: List<(Int, Int)> = [(360, 640), (740, 360)]
+  for width in [320, 400, 480, 568, 700, 832, 1280] {
+    for height in [240, 320, 400, 480, 800] { sizes.push((width, height)) }
+  }
+
+  sizes
+}
+
 // Plays from one tick to another. A key that goes down next counts from the tick after that.
 pub fn wait_between(earlier: Int, later: Int) { wait(1s * (later - earlier) / ticks_per_second) }
 

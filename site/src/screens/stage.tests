@@ -1,6 +1,6 @@
 import test_tabs { becomes_true, css, open_tab, role, wait }
 import ../footwork { Feet }
-import ../helpers { feet_in, place_of, retake_note, start, tear_the_costume }
+import ../helpers { feet_in, place_of, retake_note, start, tear_the_costume, window_sizes }
 import ../rules/routine { Routine }
 import ../telltales { looks_like }
 
@@ -23,17 +23,6 @@ fn styles_of(name: Str) -> List<(Text, Text)> {
   }
 
   styles
-}
-
-// These are two common phones, and then every pairing from a zoomed-in laptop to a large window.
-// The layout changes at a width of 832 and a height of 480, and when the window is upright.
-fn window_sizes() -> List<(Int, Int)> {
-  var sizes: List<(Int, Int)> = [(360, 640), (740, 360)]
-  for width in [320, 400, 480, 568, 700, 832, 1280] {
-    for height in [240, 320, 400, 480, 800] { sizes.push((width, height)) }
-  }
-
-  sizes
 }
 
 test "the tally and the gauges follow the first routine" {

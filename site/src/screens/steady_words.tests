@@ -1,6 +1,6 @@
 // The pictures hold still while the words beside them change.
 import test_tabs { BoundingBox, BrowserTab, css }
-import ../helpers { start, wait_between, wait_for_the_replay }
+import ../helpers { start, tear_the_costume, wait_between, wait_for_the_replay, window_sizes }
 
 with test_tabs
 
@@ -53,4 +53,51 @@ test "the pictures keep their size and place all through a rehearsal and its rep
   }
 
   expect captions.has("Second thoughts about a left sidestep")
+}
+
+// The replay's heading has least room beside it in a window that's only just 896 wide.
+fn many_windows() -> List<(Int, Int)> { window_sizes() + [(896, 414), (896, 800), (1024, 600)] }
+
+test "in a window of any shape, nothing that's said on stage moves the picture" {
+  set_time_limit(5m)
+  tab = start("Dress Rehearsal", frame_rate: 4)
+  var pictures = Map<(Int, Int), BoundingBox>(), prompts = Set<Text>()
+
+  // The prompts run from one line to two, and the news and the gauges change too.
+  for (key, ticks) in [("up", 160), ("space", 120), ("right", 50), ("left", 300)] {
+    tab.key_down(key)
+    wait_between(0, ticks)
+    tab.key_up(key)
+    prompts.add(tab.texts(css(".prompt > span"))[0])
+    for (width, height) in many_windows() {
+      tab.resize(width, height)
+      picture = stage_picture(tab, width, height)
+      expect picture == pictures.get_or_insert((width, height), picture)
+    }
+  }
+
+  expect prompts.has("Now hold ↑!")
+  expect prompts.has("Heels click: that's a cancan. Get ready to hold Kick (Space).")
+}
+
+test "in a window of any shape, no caption moves the replay" {
+  set_time_limit(5m)
+  tab = start("Dress Rehearsal", frame_rate: 4)
+  wait_between(0, 560)
+  tear_the_costume(tab)
+  tab.click("Pause the replay")
+  var layouts = Map<(Int, Int), List<BoundingBox>>()
+  for (tick, caption) in [
+    (0, ""),
+    (300, "A stitch flies"),
+    (620, "Second thoughts about a left sidestep"),
+  ] {
+    tab.type("Place in the replay", "{tick}")
+    expect tab.texts(css(".caption")).join("") == caption
+    for (width, height) in many_windows() {
+      tab.resize(width, height)
+      parts = replay_parts(tab)
+      expect parts == layouts.get_or_insert((width, height), parts)
+    }
+  }
 }
