@@ -1,5 +1,8 @@
 // The words for what happens in a performance.
 import ./rules/frame { Event, Frame }
+import ./rules/routine { Routine }
+import ./rules/show { Show }
+import ./rules/stage { Edge, PropKind }
 
 const caption_ticks = 110
 
@@ -50,6 +53,27 @@ pub fn as_seen(event: Event) -> Text {
     :lost_stitch => "A stitch flies"
     :split => "One horse becomes two"
   }
+}
+
+// The replay keeps room for each of these.
+pub const all_captions: List<Text> = all_events().map(as_seen)
+
+fn all_events() -> List<Event> {
+  var events: List<Event> = [:lost_stitch, :split]
+  for routine in Routine.all {
+    events.extend([:danced(routine), :fumbled(routine), :talked_out_of(routine)])
+  }
+
+  most_marks = Show.all.map(show => show.marks().size).max() else panic("there are no shows")
+  for number in 1..=most_marks { events.push(:hit_mark(number)) }
+  for prop in PropKind.all { events.push(:toppled(prop)) }
+  for edge in Edge.all { events.push(:bumped(edge)) }
+  events
+}
+
+test "the replay has room for any caption" (event: Event) {
+  // No show has more than six marks.
+  expect all_captions.has(as_seen(event)) or (event is :hit_mark(number) and not 1 <= number <= 6)
 }
 
 pub data Highlight { tick: Int, event: Event }

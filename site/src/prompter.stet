@@ -34,17 +34,38 @@ table key_for(tug: Direction) -> Str {
   :back  => "↓"
 }
 
-pub fn prompt(now: Frame) -> Text {
+type Call = curtain | let_go | dance(Routine) | tug(Routine, Direction) | get_ready(Routine)
+
+// The prompter's box keeps room for each of these.
+pub const all_prompts: List<Text> = all_calls().map(wording)
+
+pub fn prompt(now: Frame) -> Text { wording(call_for(now)) }
+
+fn call_for(now: Frame) -> Call {
   routine = now.mind.routine
-  if now.seam.is_split() { return "Curtain! Somebody get the curtain!" }
-  if now.mind.is_tug_spent() { return "That told him. Now let go!" }
-  if now.mind.is_committed() {
-    return "Now {answer_to(if routine == :gallop { :trot } else { routine })}!"
+  if now.seam.is_split() { return :curtain }
+  if now.mind.is_tug_spent() { return :let_go }
+  if now.mind.is_committed() { return :dance(routine) }
+  if understudy.tug_to_make(now) is some(tug) { :tug(routine, tug) } else { :get_ready(routine) }
+}
+
+fn wording(call: Call) -> Text {
+  match call {
+    :curtain => "Curtain! Somebody get the curtain!"
+    :let_go => "That told him. Now let go!"
+    :dance(routine) => "Now {answer_to(if routine == :gallop { :trot } else { routine })}!"
+    :tug(routine, tug) => "A {routine.label}? Not here! Hold {key_for(tug)} to tug him out of it."
+    :get_ready(routine) =>
+      "{telltale_of(routine)}: that's a {routine.label}. Get ready to {answer_to(routine)}."
+  }
+}
+
+fn all_calls() -> List<Call> {
+  var calls: List<Call> = [:curtain, :let_go]
+  for routine in Routine.all {
+    calls.extend([:dance(routine), :get_ready(routine)])
+    for tug in Direction.all { calls.push(:tug(routine, tug)) }
   }
 
-  if understudy.tug_to_make(now) is some(tug) {
-    return "A {routine.label}? Not here! Hold {key_for(tug)} to tug him out of it."
-  }
-
-  "{telltale_of(routine)}: that's a {routine.label}. Get ready to {answer_to(routine)}."
+  calls
 }

@@ -110,3 +110,7 @@ test "he advises the best tug that topples nothing, if it's worth making, or els
     }
   }
 }
+
+test "the prompter's box has room for any call" (call: Call) {
+  expect all_prompts.has(wording(call))
+}

@@ -10,9 +10,9 @@
   padding: var(--margin);
 }
 
-header { display: flex; gap: 0 1rem; align-items: center; justify-content: space-between; margin-bottom: 0.6rem }
+header { display: flex; flex-wrap: wrap; gap: 0 1rem; align-items: center; margin-bottom: 0.6rem }
 h1 { margin: 0; color: var(--gold); font-size: clamp(1.4rem, 2.6vw, 2rem); white-space: nowrap }
-.caption { min-height: 1lh; margin: 0; font: italic clamp(1rem, 1.8vw, 1.4rem) / 1.3 var(--font-heading) }
+.caption { flex: auto; margin: 0; font: italic clamp(1rem, 1.8vw, 1.4rem) / 1.3 var(--font-heading); text-align: end }
 
 .screen { border-radius: 0.5rem; overflow: hidden }
 
@@ -36,5 +36,5 @@ figcaption { position: absolute; top: 0.4rem; left: 0.6rem; margin: 0; color: va
 
 @media (width < 56rem) {
   .seats { grid-template-columns: minmax(0, 1fr); gap: 1.5rem }
-  header { flex-direction: column; align-items: start }
+  .caption { flex-basis: 100%; text-align: start }
 }

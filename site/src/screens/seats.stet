@@ -10,6 +10,7 @@ import ./gauges { clock_time }
 import ./mute { MuteButton }
 import ./newspaper { Newspaper }
 import ./notepad { Notepad }
+import ./steady_words { SteadyWords }
 
 // A highlight starts this long before the moment itself.
 const lead_in = 90
@@ -22,7 +23,10 @@ pub view Seats() {
       <header>
         <h1>"What the audience saw"</h1>
         <p class="caption">
-          if screening.recent_event is some(event) { {commentary.as_seen(event)} }
+          <SteadyWords
+            words={screening.recent_event.map(commentary.as_seen) else ""}
+            choices={commentary.all_captions}
+          />
         </p>
       </header>
       <div class="screen" id="screen"><Theater now={@now} latest={screening.recent_event}/></div>

@@ -10,6 +10,7 @@ import ./gauges { RoutineGauge, StrainGauge, Tally }
 import ./intermission { Intermission }
 import ./mute { MuteButton }
 import ./pad { Pad }
+import ./steady_words { SteadyWords }
 import ./tap_button { TapButton }
 
 pub view Stage() {
@@ -39,7 +40,10 @@ pub view Stage() {
       }
     </div>
     if game.now.show == :rehearsal {
-      <p class="prompt"><small>"Prompter"</small><span>{prompter.prompt(game.now)}</span></p>
+      <p class="prompt">
+        <small>"Prompter"</small>
+        <SteadyWords words={prompter.prompt(game.now)} choices={prompter.all_prompts}/>
+      </p>
     }
     <div class="controls"><Pad/></div>
     if game.is_retake {
