@@ -1,4 +1,4 @@
-import test_tabs { becomes_true, css, open_tab, wait }
+import test_tabs { BrowserTab, becomes_true, css, open_blank_tab, open_tab, wait }
 import ../helpers { feet_in, place_of, start, tear_the_costume }
 import ../rules/routine { Routine }
 import ../telltales { looks_like }
@@ -74,4 +74,39 @@ test "once the curtain starts to fall, the show's stars are kept however the pla
 
   tab.reload()
   expect tab.texts(css(".ticket:last-child .stars")) == ["☆☆☆☆☆"]
+}
+
+fn count_shows_in_sight(tab: BrowserTab, width: Int, height: Int) -> Int {
+  tab.bounding_boxes(css(".ticket")).count(box => {
+    box.x >= 0.0
+      and box.x + box.width <= F64(width)
+      and box.y >= 0.0
+      and box.y + box.height <= F64(height)
+  })
+}
+
+test "Choose a show brings all three into sight, from the replay or the pause screen" {
+  set_time_limit(120s)
+  (width, height) = each((800, 390), (667, 375), (320, 568), (390, 800))
+  tab = start("Matinée", frame_rate: 4)
+  tab.resize(width, height)
+  tear_the_costume(tab)
+  button = tab.bounding_box("Choose a show")
+  tab.scroll_by(css("h1"), 0.0, button.y + (button.height - F64(height)) / 2.0)
+  expect tab.bounding_box("Choose a show").y < button.y
+  tab.tap("Choose a show")
+  expect count_shows_in_sight(tab, width, height) == 3
+
+  tab.tap("Play the Gala Night")
+  tab.tap("Pause")
+  tab.tap("Choose a show")
+  expect count_shows_in_sight(tab, width, height) == 3
+}
+
+test "a first visit opens at the top" {
+  set_time_limit(120s)
+  tab = open_blank_tab()
+  tab.resize(800, 390)
+  tab.visit("/")
+  expect tab.bounding_box(css(".foyer")).y == 0.0 and count_shows_in_sight(tab, 800, 390) == 0
 }
