@@ -1,5 +1,5 @@
 import test_tabs { BrowserTab, becomes_true, css, open_blank_tab, open_tab, wait }
-import ../helpers { feet_in, place_of, start, tear_the_costume }
+import ../helpers { feet_in, place_of, start, tear_the_costume, window_sizes }
 import ../rules/routine { Routine }
 import ../telltales { looks_like }
 
@@ -101,6 +101,27 @@ test "Choose a show brings all three into sight, from the replay or the pause sc
   tab.tap("Pause")
   tab.tap("Choose a show")
   expect count_shows_in_sight(tab, width, height) == 3
+}
+
+test "in a window of any shape, the way back to the foyer ends with all three shows in sight" {
+  set_time_limit(5m)
+  tab = start("Matinée", frame_rate: 4)
+  tab.store(:local, "scrapbook", `{"best_stars":{"rehearsal":5,"matinee":5,"gala":5}}`)
+  for i, (width, height) in window_sizes() {
+    tab.resize(width, height)
+
+    // Every few windows it's from the replay, whose last note is at the foot of the page.
+    if i % 4 == 0 {
+      tear_the_costume(tab)
+      tab.focus(css(".notepad li:last-child .again"))
+    } else {
+      tab.press("p")
+    }
+
+    tab.click("Choose a show")
+    expect (width, height, count_shows_in_sight(tab, width, height)) == (width, height, 3)
+    tab.click("Play the Matinée")
+  }
 }
 
 test "a first visit opens at the top" {
