@@ -33,7 +33,8 @@ It's HTML and SVG, written in Stet, whose pages are experimental. It has only be
 A show ends with a bow after the last mark, when its time is up, or after a split. There are three
 shows. Each can earn five stars, and your browser keeps your best, apart from retakes. In a small window,
 everything on the stage's screen shrinks to fit. While the window keeps its size, the pictures on stage and
-in the replay keep their size and place, whatever the words beside them say.
+in the replay keep their size and place, whatever the words beside them say. **Choose a show** goes back to the
+foyer with all three shows in sight.
 
 The first show has a **prompter**. He never advises a tug if holding that key, from where you stand until
 Gerald gives in, would knock a prop over. He advises the best of the other tugs if it's worth making,

@@ -10,7 +10,7 @@ p { margin: 0; color: var(--faded) }
 p b { color: var(--cream) }
 header p { color: var(--cream); font: italic 1.15rem / 1.35 var(--font-heading) }
 
-.tickets { grid-area: tickets; display: grid; gap: 0.6rem; align-content: start }
+.tickets { grid-area: tickets; display: grid; gap: 0.6rem; align-content: start; scroll-margin-block: 0.25rem }
 .ticket {
   display: grid;
   grid-template-columns: 1fr auto;
@@ -32,4 +32,10 @@ header p { color: var(--cream); font: italic 1.15rem / 1.35 var(--font-heading) 
 
 @media (width < 52rem) {
   .poster { grid-template: "title" "trailer" "tickets" / minmax(0, 1fr) }
+}
+
+/* All three tickets have to fit in the window at once. */
+@media (height < 20rem) {
+  .tickets { gap: 0.25rem }
+  .ticket { padding-block: 0.15rem }
 }

@@ -17,6 +17,13 @@ table billing(show: Show) -> Str {
 }
 
 pub view Foyer() {
+  // A player who comes back wants a show, with as much of the poster above it as there's room for.
+  task offer_the_shows {
+    if game.attempt == 0 { return }
+    Window.scroll("html", 0, 0)
+    Window.scroll_into_view("tickets")
+  }
+
   <div class="foyer">
     <div class="poster">
       <header>
@@ -26,7 +33,7 @@ pub view Foyer() {
         </p>
       </header>
       <Trailer/>
-      <div class="tickets">
+      <div class="tickets" id="tickets">
         for show in Show.all { <Ticket show={show}/> }
       </div>
     </div>
