@@ -1,4 +1,4 @@
-// What a pause does to the keys.
+// What the keys do in a pause, and after it.
 import random
 import test_tabs { BrowserTab, css, role, wait }
 import ../helpers {
@@ -93,6 +93,20 @@ test "pauses change nothing for a player who holds ← all through a show or a r
   wait_for_the_replay(tab)
   expect tab.has_text(css(".story"), "counted 1 change of mind")
   expect tab.attribute("Place in the replay", "max") == "421"
+}
+
+test "M switches the sound once in a pause, and the game stays paused" {
+  set_time_limit(120s)
+  tab = start("Matinée", frame_rate: 4, has_sound: true)
+  tab.press("p")
+  tab.key_down("m")
+  tab.key_repeat("m")
+  tab.key_up("m")
+  wait(2s)
+  expect tab.stored(:local, "muted") == "true" and tab.is_visible("Intermission")
+  tab.press("m")
+  tab.click("On with the show")
+  expect tab.is_visible("Turn the sound off") and tab.texts(css(".tally dd"))[2] == "1:30"
 }
 
 type Key = up | down | s | left | d | space
