@@ -1,5 +1,5 @@
 import test_tabs { BrowserTab, css, wait }
-import ./helpers { feet_in, place_of, start, tear_the_costume, transform_of }
+import ./helpers { feet_in, place_of, retake_note, start, tear_the_costume, transform_of }
 import ./rules/routine { Routine }
 import ./rules/vector { Vector }
 import ./telltales { looks_like }
@@ -197,5 +197,35 @@ test "the pink lines are where the horse would be stopped, and name what would s
   for (edge, y) in [(".edge-pit", -110.0), (".edge-backcloth", -550.0)] {
     from_center = place_of(tab, edge).turned(transform_of(tab, edge, "rotate")[0])
     expect (place_of(tab, ".edges") + from_center).distance_to(Vector { y }) < 0.1
+  }
+}
+
+test "M switches the sound once and changes nothing else, on every screen and from any button" {
+  set_time_limit(120s)
+  tab = start("Matinée", frame_rate: 4)
+  switch_from_each(tab, ".stage header button")
+  tab.press("p")
+  switch_from_each(tab, "dialog button")
+  tab.press("escape")
+  tear_the_costume(tab)
+  switch_from_each(tab, ".seats aside button")
+  retake_note(tab, 1)
+  switch_from_each(tab, ".stage header button")
+  tab.press("p")
+  switch_from_each(tab, "dialog button")
+  tab.click("Choose a show")
+  switch_from_each(tab, ".ticket")
+}
+
+// Holds M until it repeats, with the focus on each of these buttons in turn.
+fn switch_from_each(tab: BrowserTab, buttons: Str) {
+  expect tab.count(css(buttons)) >= 2
+  for number in 1..=tab.count(css(buttons)) {
+    tab.focus(css("{buttons}:nth-child({number})"))
+    (setting, words) = (tab.stored(:local, "muted"), tab.texts(css("main")))
+    tab.key_down("m")
+    tab.key_repeat("m")
+    tab.key_up("m")
+    expect tab.stored(:local, "muted") != setting and tab.texts(css("main")) == words
   }
 }
