@@ -8,14 +8,14 @@ can take it again from any step.
 It's HTML and SVG, written in Stet, whose pages are experimental. It has only been tried in Chromium.
 
     stet run --watch     # serves it at http://127.0.0.1:8080, and needs Node 22.15 or later
-    stet test --scripts  # some of the tests need Chromium, and the script needs Python 3.10 too
+    stet test --scripts  # some of the tests need Chromium, and the scripts need Python 3.10 too
     stet prove
     stet release         # writes the site to site/dist
 
 ## How to play
 
 - Hold the **arrow keys** or **WASD** to move the hind legs, and **Space** to kick. On a touch screen,
-  hold the buttons. **P** or **Escape** pauses, and **M** turns the sound off or on.
+  hold the buttons. **P** or **Escape** pauses, and **M** turns the sound off or on, even in a pause.
 - Each of his nine routines begins with its own opening step. Read it, and stay behind him when he goes.
 - Once you've read it, tap **G**, or the **Go** button, and he stops waiting and dances. See [Go](#go).
 - Yellow chalk points to the next mark. Pink chalk means a prop, or the edge of the stage.
@@ -182,7 +182,7 @@ Stet's test tabs see no colors, opacity or CSS timing. So two tests read screens
 banner or a slow curtain, and [in_sight.py](test/in_sight.py) looks at the built page's pixels, in one
 size of window: his shoes at the gala's first tick, and the banner for the 45 ticks before the matinée's
 first stitch goes, and both at four moments of a count-in. Look for yourself if you restyle anything else.
-The tests play the sound in Chromium, but nobody has listened to it.
+The tests play the sound in Chromium, and [band.py](test/band.py) counts its notes, but nobody has listened to it.
 
 ## The code
 
@@ -192,7 +192,8 @@ All of it is in site/src.
 - footwork.stet poses the feet for both pictures.
 - inside/ draws a frame from within the costume, and house/ draws the same frame from the seats.
 - screens/ has the foyer, the stage, and the replay with its notes, and sound/ has the band.
-- game.stet, screening.stet, controls.stet and scrapbook.stet hold the state.
+- game.stet, screening.stet, controls.stet and scrapbook.stet hold the state, and keyboard.stet hears
+  the keys, for the page and the pause screen alike.
 
 It uses Stet's look, icons, dialog and shortcuts. The held keys don't go through shortcuts, which
 doesn't report a key being let go. Nor does G, since its button stays lit while it's down.

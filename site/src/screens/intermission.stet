@@ -1,15 +1,9 @@
 // The dialog that shows while the game is paused.
 import widgets/dialog
-import widgets/shortcuts { Command }
-import ../controls
 import ../game
+import ../keyboard
 import ./crib { Crib }
 import ./tap_button { TapButton }
-
-// A key that's pressed in a dialog doesn't reach the page's own shortcuts.
-const commands = [Command { id: true, label: "Take it again", keys: "r" }]
-
-var listener = shortcuts.Listener()
 
 pub view Intermission() {
   <dialog.Dialog
@@ -37,9 +31,11 @@ pub view Intermission() {
   </dialog.Dialog>
 }
 
+// A key that's pressed in a dialog doesn't reach the page by itself.
 fn press(event: KeyEvent) {
   // A key that has been down since before the pause mustn't end it.
   if event.repeat and event.key is "Escape" | " " { event.prevent_default() }
-  if controls.hold_key(event) or not game.is_retake { return }
-  if not event.repeat and @listener.press(event, commands) is not none { game.retake_again() }
+
+  // Escape is left to close the dialog.
+  if event.key != "Escape" { keyboard.press(event) }
 }
