@@ -4,6 +4,7 @@ import test_tabs { BrowserTab, css, role, wait }
 import ../helpers {
   notes_in, retake_note, shows, start, tear_the_costume, wait_between, wait_for_the_replay,
 }
+import ../rules/helpers as rule_helpers { played_out }
 import ../rules/horse { Input }
 import ../rules/performance { Performance }
 import ../rules/vector { Vector }
@@ -93,6 +94,22 @@ test "pauses change nothing for a player who holds ← all through a show or a r
   wait_for_the_replay(tab)
   expect tab.has_text(css(".story"), "counted 1 change of mind")
   expect tab.attribute("Place in the replay", "max") == "421"
+}
+
+test "a key that's down from before a fresh show doesn't count, with or without a pause" {
+  tab = start("Matinée", frame_rate: 4)
+  tab.key_down("left")
+  tab.press("p")
+  tab.click("Start over")
+  wait(1s)
+  wait_between(0, 30)
+  if each(false, true) {
+    tab.press("p")
+    tab.press("escape")
+  }
+
+  wait_between(30, 60)
+  expect shows(tab, played_out(Performance(:matinee, 0), []).frames[60])
 }
 
 test "M switches the sound once in a pause, and the game stays paused" {
