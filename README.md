@@ -16,9 +16,12 @@ It's HTML and SVG, written in Stet, whose pages are experimental. It has only be
 
 - Hold the **arrow keys** or **WASD** to move the hind legs, and **Space** to kick. On a touch screen,
   hold the buttons. **P** or **Escape** pauses, and **M** turns the sound off or on, even in a pause.
+  P, M and R go by their letters, and Escape pauses in any layout.
+- Sound that's turned on in another tab may stay silent in this one until the next show.
 - Each of his nine routines begins with its own opening step. Read it, and stay behind him when he goes.
 - Once you've read it, tap **G**, or the **Go** button, and he stops waiting and dances. See [Go](#go).
-- Yellow chalk points to the next mark. Pink chalk means a prop, or the edge of the stage.
+- Yellow chalk points to the next mark. Pink chalk means a prop, or the edge of the stage. Only the two actors
+  knock props over, and not the cloth between them.
 - To **tug**, pull away until the cloth is taut, and hold it for a moment. A tug against a turn or a
   sidestep sends him straight on. Otherwise he wheels your way, or reverses if you pulled back. Once
   he's dancing, it takes a pull that sets off the strain warning. Being dragged doesn't count as a pull.
@@ -30,16 +33,19 @@ It's HTML and SVG, written in Stet, whose pages are experimental. It has only be
   dances on for three and a half seconds, and his crashes count.
 - Inside the costume, his shoes are drawn over your hooves and legs wherever they overlap.
 
-A show ends with a bow after the last mark, when its time is up, or after a split. There are three
-shows. Each can earn five stars, and your browser keeps your best, apart from retakes. In a small window,
-everything on the stage's screen shrinks to fit. While the window keeps its size, the pictures on stage and
-in the replay keep their size and place, whatever the words beside them say. **Choose a show** goes back to the
-foyer with all three shows in sight.
+A show ends with a bow after the last mark, when its time is up, or after a split. Once the last mark is hit, the
+clock allows extra time for the bow: 9 seconds in the Dress Rehearsal, 7.5 in the Matinée and 6.5 in the Gala
+Night. Each of the three shows can earn five stars, and your browser keeps your best, apart from retakes.
+
+In a small window, everything on the stage's screen shrinks to fit. While the window keeps its size, the pictures
+on stage and in the replay keep their size and place, whatever the words beside them say. **Choose a show** goes
+back to the foyer with all three shows in sight.
 
 The first show has a **prompter**. He never advises a tug if holding that key, from where you stand until
 Gerald gives in, would knock a prop over. He advises the best of the other tugs if it's worth making,
-and otherwise just names the step. He looks only one routine ahead, and a crash can still happen: about
-one obedient rehearsal in five has one.
+and otherwise just names the step. His call holds only while it's on the screen. He looks only one routine
+ahead and doesn't warn of crashes, and his best tug may still lead to one: about one obedient rehearsal in five
+has a crash.
 
 ## Go
 
@@ -175,7 +181,7 @@ The proofs are about the game's record of each tick, which is called a frame. Fo
      and score as they did before it was added.
 
 Everything else is tested and not proved: movement, marks, crashes, the review, the prompter's advice,
-pausing, touch, saved stars, and that each show can earn five stars. None of the eight rules rests on a
+pausing, touch, the layout, saved stars, and that each show can earn five stars. None of the eight rules rests on a
 check at run time.
 
 Stet's test tabs see no colors, opacity or CSS timing. So two tests read screens/stage.css, for a faded

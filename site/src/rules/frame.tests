@@ -61,6 +61,19 @@ test "time runs out on the last tick, unless there's a bow to take" {
   expect Frame { ..start, tick: 5160, marks_hit: 4 }.ending() == :out_of_time
 }
 
+test "each show allows its own extra time for the bow" {
+  (show, extra_ticks) = each((Show.rehearsal, 540), (Show.matinee, 450), (Show.gala, 390))
+  waiting = Frame {
+    ..starting(:bow, 0.0, 400.0),
+    show,
+    mind: Mind(:bow, show.opening_ticks),
+    marks_hit: show.marks().size,
+  }
+
+  expect Frame { ..waiting, tick: show.ticks() + extra_ticks - 1 }.ending() is none
+  expect Frame { ..waiting, tick: show.ticks() + extra_ticks }.ending() == :out_of_time
+}
+
 test "once the costume has split, no tug reaches him, and no cloth draws the player back" {
   left = Input(Vector { x: -1.0 })
   var whole = starting(:cancan, -400.0, 200.0)
