@@ -1,8 +1,8 @@
 // Retakes and Go, as they're played on the page.
 import test_tabs { BrowserTab, becomes_true, css, role, wait }
 import ./helpers {
-  feet_in, gauge, in_note, notes_in, place_of, retake_note, shows, start, tear_the_costume, wait_between,
-  wait_for_the_replay,
+  feet_in, gauge, in_note, notes_in, place_of, retake_note, shows, start, tear_the_costume,
+  wait_between, wait_for_the_replay,
 }
 import ./rules/helpers as rule_helpers { Hold, played_out }
 import ./rules/horse { Input }
