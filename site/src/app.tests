@@ -1,5 +1,8 @@
 import test_tabs { BrowserTab, css, wait }
-import ./helpers { feet_in, place_of, retake_note, start, tear_the_costume, transform_of }
+import ./helpers {
+  feet_in, hold_only, keys_called_for, place_of, retake_note, start, tear_the_costume, transform_of,
+}
+import ./rules/helpers as rule_helpers { Key }
 import ./rules/routine { Routine }
 import ./rules/vector { Vector }
 import ./telltales { looks_like }
@@ -77,26 +80,10 @@ test "the cloth goes taut, then strains, and then shows each stitch that it has 
 
 // Holds whichever keys the prompter names, until the curtain starts to fall.
 fn obey_the_prompter(tab: BrowserTab) {
-  var held = Set<Text>()
+  var held = List<Key>()
   while tab.count(css(".curtain.falling")) == 0 {
-    obey(tab, tab.texts(css(".prompt"))[0], edit held)
+    hold_only(tab, keys_called_for(tab.texts(css(".prompt"))[0]), edit held)
     wait(250ms)
-  }
-}
-
-fn obey(tab: BrowserTab, advice: Str, edit held: Set<Text>) {
-  for (word, key) in [
-    ("↑", "up"), ("↓", "down"), ("←", "left"), ("→", "right"), ("Space", "space"),
-  ] {
-    is_wanted =
-      advice.contains(word) and (not advice.contains("Get ready") or advice.contains("early"))
-    if is_wanted and not held.has(key) {
-      tab.key_down(key)
-      held.add(key)
-    } else if not is_wanted and held.has(key) {
-      tab.key_up(key)
-      held.swap_remove(key)
-    }
   }
 }
 
@@ -108,18 +95,19 @@ fn is_only_cloth_over_his_shoes(tab: BrowserTab) -> Bool {
 test "nothing of the player's is drawn over his shoes, in any opening step" {
   set_time_limit(120s)
   tab = start("Dress Rehearsal", frame_rate: 4)
-  var unseen: List<Routine> = Routine.all, held = Set<Text>()
+  var unseen: List<Routine> = Routine.all, held = List<Key>()
   while not unseen.is_empty() {
     // The gauge names a routine once its opening step is over.
     gauge = tab.texts(css(".routine"))[0]
     unseen.retain(routine => not gauge.starts_with("The {routine.label}:"))
     is_opening = gauge.starts_with("Opening step")
-    obey(tab, if is_opening { "↑ and Space" } else { tab.texts(css(".prompt"))[0] }, edit held)
+    advice = if is_opening { "↑ and Space" } else { tab.texts(css(".prompt"))[0] }
+    hold_only(tab, keys_called_for(advice), edit held)
     wait(250ms)
     expect is_only_cloth_over_his_shoes(tab)
 
     if tab.count(css(".curtain.falling")) == 1 {
-      obey(tab, "Let go", edit held)
+      hold_only(tab, [], edit held)
       tab.click("Pause")
       tab.click("Start over")
     }

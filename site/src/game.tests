@@ -1,10 +1,10 @@
 // Retakes and Go, as they're played on the page.
 import test_tabs { BrowserTab, becomes_true, css, role, wait }
 import ./helpers {
-  feet_in, gauge, in_note, notes_in, place_of, retake_note, shows, start, tear_the_costume,
-  wait_between, wait_for_the_replay,
+  feet_in, gauge, hold_only, in_note, notes_in, place_of, retake_note, shows, start,
+  tear_the_costume, wait_between, wait_for_the_replay,
 }
-import ./rules/helpers as rule_helpers { Hold, played_out }
+import ./rules/helpers as rule_helpers { Hold, Key, played_out }
 import ./rules/horse { Input }
 import ./rules/routine { Routine, dance_ticks }
 import ./rules/understudy
@@ -93,7 +93,7 @@ test "a pause during the count-in starts it again, but a later one brings no cou
 
 test "a key that's down at the end of the count-in counts from the next tick, whenever it went down" {
   set_time_limit(120s)
-  frames = played_out(Performance(:matinee, 0), [Hold { key: "←" }]).frames
+  frames = played_out(Performance(:matinee, 0), [Hold { key: :left }]).frames
   tab = start("Matinée", frame_rate: 4)
   tear_the_costume(tab)
 
@@ -203,7 +203,7 @@ test "R starts the same retake again, and going back finds the old performance u
   tab.click("Pause the replay")
   screen = tab.screen()
 
-  first = played_out(Performance(:gala, 0), [Hold { key: "Space", to: 194 }]).frames[195]
+  first = played_out(Performance(:gala, 0), [Hold { key: :space, to: 194 }]).frames[195]
   retake_note(tab, 2)
   for way in ["R", "R while paused", "button"] {
     wait(7s)
@@ -290,16 +290,12 @@ test "R does nothing in an ordinary show or off the stage, and a held R restarts
 // Plays a show from its first tick, with the keys that the understudy would hold. It can't know the
 // page's seed, so it reads each new idea from his shoes, as a player does.
 fn play_well(tab: BrowserTab, show: Show) {
-  var mirror = copy Performance(show, 0).now(), held = List<Text>()
+  var mirror = copy Performance(show, 0).now(), held = List<Key>()
   while mirror.ending() is none {
     is_ending = mirror.mind.age + 6 >= mirror.mind.opening_ticks + dance_ticks
     (input, ticks) = if is_ending { (Input {}, 18) } else { (understudy.input_for(mirror), 6) }
-    var keys: List<Text> = input.keys.map(key => key["Arrow".size..].lower_ascii())
-    if input.is_kicking { keys.push("space") }
-    for key in held.filter(key => not keys.has(key)) { tab.key_up(key) }
-    for key in keys.filter(key => not held.has(key)) { tab.key_down(key) }
-    held = keys
-    wait(1s * ticks / ticks_per_second)
+    hold_only(tab, keys_in(input), edit held)
+    wait_between(0, ticks)
 
     idea = if is_ending { step_shown(tab) } else { mirror.mind.routine }
     for _ in 0..ticks {
@@ -308,6 +304,14 @@ fn play_well(tab: BrowserTab, show: Show) {
   }
 
   expect shows(tab, mirror)
+}
+
+fn keys_in(input: Input) -> List<Key> {
+  var keys = input.keys.map(
+    code => Key.from_name(code["Arrow".size..].lower_ascii()) else panic("it isn't an arrow key")
+  )
+  if input.is_kicking { keys.push(:space) }
+  keys
 }
 
 fn step_shown(tab: BrowserTab) -> Routine {
@@ -488,7 +492,7 @@ test "the time that Go saves stays on the clock, in the notes and in a retake" {
   expect pictures[0][0] == entrance and pictures[1][0] != entrance
 
   retake_note(tab, 2)
-  first = played_out(Performance(:rehearsal, 0), [Hold { key: "↑", from: 90, to: 209 }], taps: [90])
+  first = played_out(Performance(:rehearsal, 0), [Hold { key: :up, from: 90, to: 209 }], taps: [90])
   always(() => shows(tab, first.frames[210]), () => wait(2s))
   dance_briskly(tab, 210)
   tear_the_costume(tab)

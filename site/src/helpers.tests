@@ -2,6 +2,7 @@
 import test_tabs { BrowserTab, becomes_true, css, open_tab, wait }
 import ./footwork { Feet, Foot }
 import ./rules/frame { Frame }
+import ./rules/helpers { Key }
 import ./rules/routine { ticks_per_second }
 import ./rules/vector { Vector }
 
@@ -28,6 +29,23 @@ pub fn window_sizes() -> List<(Int, Int)> {
 
 // Plays from one tick to another. A key that goes down next counts from the tick after that.
 pub fn wait_between(earlier: Int, later: Int) { wait(1s * (later - earlier) / ticks_per_second) }
+
+// Presses the wanted keys, and lets go of the rest.
+pub fn hold_only(tab: BrowserTab, wanted: [Key], edit held: List<Key>) {
+  for key in held.filter(key => not wanted.has(key)) { tab.key_up(key.name) }
+  for key in wanted.filter(key => not held.has(key)) { tab.key_down(key.name) }
+  held = wanted
+}
+
+const key_words: List<(Text, Key)> = [
+  ("↑", :up), ("↓", :down), ("←", :left), ("→", :right), ("Space", :space),
+]
+
+// The keys that a player holds on hearing these words from the prompter.
+pub fn keys_called_for(advice: Str) -> List<Key> {
+  if advice.contains("Get ready") and not advice.contains("early") { return [] }
+  key_words.filter(((word, _)) => advice.contains(word)).map(((_, key)) => key)
+}
 
 pub fn gauge(tab: BrowserTab) -> Text { tab.texts(css(".routine"))[0] }
 

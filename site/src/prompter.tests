@@ -1,4 +1,6 @@
 import random
+import ./helpers { keys_called_for }
+import ./rules/helpers as rule_helpers { Hold, holding }
 import ./rules/horse { Horse, Input }
 import ./rules/improvising { outlook }
 import ./rules/mind { Mind }
@@ -8,27 +10,12 @@ import ./rules/show { Show }
 import ./rules/stage
 import ./rules/vector { Vector }
 
-fn obeying(advice: Str) -> Input {
-  if advice.contains("Get ready") and not advice.contains("early") { return Input {} }
-  Input(
-    Vector {
-      x: named(advice, "→") - named(advice, "←"),
-      y: named(advice, "↑") - named(advice, "↓"),
-    },
-    is_kicking: advice.contains("Space"),
-  )
-}
-
-fn named(advice: Str, key: Str) -> F64 {
-  if advice.contains(key) { 1.0 } else { 0.0 }
-}
-
 // The player does just what the prompter says, a third of a second late.
 fn obedient_rehearsal(seed: Int) -> Review {
   var performance = Performance(:rehearsal, seed)
   while not performance.is_over() {
     advice = prompt(performance.frames[max(performance.frames.size - 21, 0)])
-    performance.advance(obeying(advice))
+    performance.advance(holding(keys_called_for(advice)))
   }
 
   Review(performance.frames)
@@ -57,7 +44,7 @@ test "the prompter doesn't advise a tug that walks the player into the milk chur
 fn held_until_he_gives_in(start: Frame, key: Str) -> Frame {
   var now = copy start
   for _ in 0..600 {
-    now = now.next(obeying(key), :bow)
+    now = now.next(holding(keys_called_for(key)), :bow)
     if now.events.any(event => event is :talked_out_of(_)) { break }
   }
 

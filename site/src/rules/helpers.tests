@@ -1,4 +1,4 @@
-// Performances that several tests share.
+// Keys and performances that several tests share.
 import random
 import ./horse { Input }
 import ./performance { Performance }
@@ -26,22 +26,36 @@ pub fn ragged_performance(show: Show, seed: Int, is_hasty: Bool = false) -> Perf
   performance
 }
 
-// A key that's down from one tick to another, and counts in both.
-pub data Hold { key: Text, from: Int = 1, to: Int = 1_000_000 }
+// Each has the name that a test's tab knows it by.
+pub type Key = up | left | down | right | s | d | space
 
-// Plays on to the end, with these arrow keys and Space, and a tap of Go at each of these ticks.
+// What the game should make of these keys. It shares nothing with controls.stet, which it checks.
+pub fn holding(keys: [Key]) -> Input {
+  Input {
+    legs: Vector {
+      x: push(keys, [:right, :d]) - push(keys, [:left]),
+      y: push(keys, [:up]) - push(keys, [:down, :s]),
+    },
+    keys: keys.filter(key => key != :space).map(key => "{key.name}"),
+    is_kicking: keys.has(:space),
+  }
+}
+
+// Two keys for one direction push no harder than one.
+fn push(held: [Key], keys: [Key]) -> F64 {
+  if keys.any(key => held.has(key)) { 1.0 } else { 0.0 }
+}
+
+// A key that's down from one tick to another, and counts in both.
+pub data Hold { key: Key, from: Int = 1, to: Int = 1_000_000 }
+
+// Plays on to the end, with these keys, and a tap of Go at each of these ticks.
 pub fn played_out(take performance: Performance, holds: [Hold], taps: [Int] = []) -> Performance {
   while not performance.is_over() {
     tick = performance.now().tick + 1
     keys = holds.filter(hold => hold.from <= tick <= hold.to).map(hold => hold.key)
-    legs = Vector { x: axis(keys, "←", "→"), y: axis(keys, "↓", "↑") }
-    input = Input(legs, is_kicking: keys.has("Space"))
-    performance.advance(Input { ..input, says_go: taps.has(tick) })
+    performance.advance(Input { ..holding(keys), says_go: taps.has(tick) })
   }
 
   performance
-}
-
-fn axis(keys: [Text], negative: Str, positive: Str) -> F64 {
-  F64(keys.count(key => key == positive) - keys.count(key => key == negative))
 }

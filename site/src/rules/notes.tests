@@ -1,4 +1,4 @@
-import ./helpers { Hold, played_out, ragged_performance }
+import ./helpers { Hold, Key, played_out, ragged_performance }
 import ./horse { Horse, Input }
 import ./mind { Mind }
 import ./performance { Performance }
@@ -19,18 +19,18 @@ test "an idle player fumbles the rehearsal's first three routines, each for its 
 }
 
 test "one tick of kicking is the difference between a cancan and a fumble" {
-  expect notes_holding(:gala, [Hold { key: "Space", from: 115, to: 194 }])[0].outcome == :danced(66)
-  expect notes_holding(:gala, [Hold { key: "Space", from: 116, to: 194 }])[0].outcome
+  expect notes_holding(:gala, [Hold { key: :space, from: 115, to: 194 }])[0].outcome == :danced(66)
+  expect notes_holding(:gala, [Hold { key: :space, from: 116, to: 194 }])[0].outcome
     == :fumbled(65, :no_kick)
 }
 
 test "kicking spoils a trot that's otherwise in step" {
-  holds = ["↑", "Space"].map(key => Hold { key, from: 150, to: 269 })
+  holds = [Key.up, Key.space].map(key => Hold { key, from: 150, to: 269 })
   expect notes_holding(:rehearsal, holds)[0].outcome == :fumbled(0, :stray_kick)
 }
 
 test "a gallop that's started a third of a second late is fumbled" {
-  holds = [Hold { key: "Space", to: 194 }, Hold { key: "↑", from: 290, to: 389 }]
+  holds = [Hold { key: :space, to: 194 }, Hold { key: :up, from: 290, to: 389 }]
   expect notes_holding(:gala, holds)[..2] == [
     Note { tick: 0, routine: :cancan, outcome: :danced(100) },
     Note { tick: 195, routine: :gallop, outcome: :fumbled(60, :behind) },
@@ -38,7 +38,7 @@ test "a gallop that's started a third of a second late is fumbled" {
 }
 
 test "the notes stop at a split, though he dances on" {
-  frames = played_out(Performance(:matinee, 0), [Hold { key: "←" }]).frames
+  frames = played_out(Performance(:matinee, 0), [Hold { key: :left }]).frames
   expect frames.find_where(now => now.seam.is_split()) == 212
   expect notes_on(frames) == [
     Note { tick: 0, routine: :trot, outcome: :talked_out_of(:wheel_left) },
@@ -135,7 +135,7 @@ test "a split can come on a routine's last tick, on the next one's first, or as 
   var splits = List<Frame>()
   for to in 37..41 {
     for from in 60..85 {
-      holds = [Hold { key: "←", to }, Hold { key: "←", from }]
+      holds = [Hold { key: :left, to }, Hold { key: :left, from }]
       frames = played_out(Performance(:matinee, 0), holds).frames
       check_notes(frames)
       splits.extend(frames.filter(now => now.events.has(:split)))
@@ -156,6 +156,6 @@ test "the clock cuts short a step that begins on the very last tick" {
 }
 
 test "a note lasts from its first tick until the next note's" {
-  notes = notes_holding(:matinee, [Hold { key: "←" }])
+  notes = notes_holding(:matinee, [Hold { key: :left }])
   expect [0, 36, 37, 421].map(tick => note_at(notes, tick)?.tick) == [0, 0, 37, 37]
 }

@@ -1,5 +1,5 @@
 import random
-import ./helpers { Hold, played_out, ragged_performance }
+import ./helpers { Hold, Key, holding, played_out, ragged_performance }
 import ./notes { Note, notes_on }
 import ./understudy
 import ./vector { Vector }
@@ -36,23 +36,7 @@ test "one key changes his mind once, however long it's held" {
 }
 
 // Two of these do the same thing, and some pairs cancel out.
-table Key | x: F64 | y: F64 {
-  up      | 0.0    | 1.0
-  left    | -1.0   | 0.0
-  down    | 0.0    | -1.0
-  right   | 1.0    | 0.0
-  d       | 1.0    | 0.0
-}
-
-fn holding(keys: [Key]) -> Input {
-  ways = [Vector { y: 1.0 }, left, back, right].filter(
-    way => keys.any(key => way == Vector { x: key.x, y: key.y })
-  )
-  Input {
-    legs: Vector { x: ways.sum(way => way.x), y: ways.sum(way => way.y) },
-    keys: keys.map(key => "{key.name}"),
-  }
-}
+const rolled_keys: List<Key> = [:up, :left, :down, :right, :d]
 
 // A whole show, by a player who presses or lets go of one key at a time, so that most overlap.
 fn rolling_performance(show: Show, seed: Int) -> Performance {
@@ -61,7 +45,7 @@ fn rolling_performance(show: Show, seed: Int) -> Performance {
     if rng.below(3) < held.size {
       _ = held.remove(rng.below(held.size))
     } else {
-      free = Key.all.filter(key => not held.has(key))
+      free = rolled_keys.filter(key => not held.has(key))
       held.push(free[rng.below(free.size)])
     }
 
@@ -135,9 +119,9 @@ test "a retake of the rehearsal's cancan begins under strain, just as it was" {
 }
 
 test "a fumbled gallop can be put right, and the cancan before it stays as it was" {
-  holds = [Hold { key: "Space", to: 194 }, Hold { key: "↑", from: 290, to: 389 }]
+  holds = [Hold { key: :space, to: 194 }, Hold { key: :up, from: 290, to: 389 }]
   original = played_out(Performance(:gala, 0), holds)
-  retake = played_out(original.retake(195), [Hold { key: "↑", from: 270, to: 389 }])
+  retake = played_out(original.retake(195), [Hold { key: :up, from: 270, to: 389 }])
   expect retake.frames[..=195] == original.frames[..=195]
   expect notes_on(retake.frames)[..2] == [
     Note { tick: 0, routine: :cancan, outcome: :danced(100) },
@@ -179,7 +163,7 @@ fn dances_in(frames: [Frame]) -> List<Int> {
 fn danced(tick: Int, routine: Routine) -> Note { Note { tick, routine, outcome: :danced(100) } }
 
 test "one tap of Go hurries the rehearsal's trot, and not its cancan" {
-  holds = [Hold { key: "↑", from: 90, to: 209 }]
+  holds = [Hold { key: :up, from: 90, to: 209 }]
   frames = played_out(Performance(:rehearsal, 0), holds, taps: [90]).frames
   notes = notes_on(frames)
   expect dances_in(frames)[..2] == [90, 360]
@@ -187,9 +171,9 @@ test "one tap of Go hurries the rehearsal's trot, and not its cancan" {
 }
 
 const brisk_holds = [
-  Hold { key: "↑", from: 90, to: 209 },
-  Hold { key: "Space", from: 300, to: 419 },
-  Hold { key: "←", from: 510, to: 629 },
+  Hold { key: :up, from: 90, to: 209 },
+  Hold { key: :space, from: 300, to: 419 },
+  Hold { key: :left, from: 510, to: 629 },
 ]
 
 test "three taps of Go save three seconds" {
@@ -211,23 +195,23 @@ test "a tap while he's trotting changes nothing" {
 }
 
 test "Go saves five ticks of the gala's first step" {
-  holds = [Hold { key: "Space", from: 70, to: 189 }]
+  holds = [Hold { key: :space, from: 70, to: 189 }]
   notes = notes_on(played_out(Performance(:gala, 0), holds, taps: [70]).frames)
   expect notes[0] == danced(0, :cancan) and (notes[1].tick, notes[1].routine) == (190, :gallop)
 }
 
 test "Go hurries a step that he was talked into" {
   holds = [
-    Hold { key: "←", to: 37 },
-    Hold { key: "↑", from: 117, to: 236 },
-    Hold { key: "→", from: 117, to: 236 },
+    Hold { key: :left, to: 37 },
+    Hold { key: :up, from: 117, to: 236 },
+    Hold { key: :right, from: 117, to: 236 },
   ]
   notes = notes_on(played_out(Performance(:matinee, 0), holds, taps: [117]).frames)
   expect notes[1] == danced(37, :wheel_left) and notes[2].tick == 237
 }
 
 test "he doesn't hear Go after a split" {
-  frames = played_out(Performance(:matinee, 0), [Hold { key: "←" }], taps: [340]).frames
+  frames = played_out(Performance(:matinee, 0), [Hold { key: :left }], taps: [340]).frames
   expect frames[212].events.has(:split) and frames[262].mind.age == 0
   expect dances_in(frames) == [142, 367] and frames.size - 1 == 421
 }

@@ -1,10 +1,5 @@
+import ./helpers { played_out }
 import ./review { Review }
-
-fn idle(show: Show, seed: Int) -> Review {
-  var performance = Performance(show, seed)
-  while not performance.is_over() { performance.advance(Input {}) }
-  Review(performance.frames)
-}
 
 test "each show can earn five stars, and a back half that pays attention never loses a stitch" {
   show = each(Show.rehearsal, Show.matinee, Show.gala)
@@ -15,6 +10,6 @@ test "each show can earn five stars, and a back half that pays attention never l
 }
 
 test "a back half that does nothing never changes his mind, and the gala tears it off" {
-  review = idle(:gala, each(0..4))
+  review = Review(played_out(Performance(:gala, each(0..4)), []).frames)
   expect review.tugs == 0 and review.ending == :split
 }

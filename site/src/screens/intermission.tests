@@ -4,10 +4,8 @@ import test_tabs { BrowserTab, css, role, wait }
 import ../helpers {
   notes_in, retake_note, shows, start, tear_the_costume, wait_between, wait_for_the_replay,
 }
-import ../rules/helpers as rule_helpers { played_out }
-import ../rules/horse { Input }
+import ../rules/helpers as rule_helpers { Key, holding, played_out }
 import ../rules/performance { Performance }
-import ../rules/vector { Vector }
 
 with test_tabs
 
@@ -126,27 +124,12 @@ test "M switches the sound once in a pause, and the game stays paused" {
   expect tab.is_visible("Turn the sound off") and tab.texts(css(".tally dd"))[2] == "1:30"
 }
 
-type Key = up | down | s | left | d | space
-
-fn input_from(down: [Key]) -> Input {
-  Input {
-    legs: Vector {
-      x: push(down, [:d]) - push(down, [:left]),
-      y: push(down, [:up]) - push(down, [:down, :s]),
-    },
-    keys: down.filter(key => key != :space).map(key => "{key.name}"),
-    is_kicking: down.has(:space),
-  }
-}
-
-fn push(down: [Key], keys: [Key]) -> F64 {
-  if keys.any(key => down.has(key)) { 1.0 } else { 0.0 }
-}
+const switched_keys: List<Key> = [:up, :down, :s, :left, :d, :space]
 
 // Up to two keys go down, or come up if they're down already.
 fn switch_keys(tab: BrowserTab, edit down: List<Key>, edit rng: random.Rng) {
   for _ in 0..rng.below(3) {
-    key = Key.all[rng.below(Key.all.size)]
+    key = switched_keys[rng.below(switched_keys.size)]
     if down.has(key) {
       tab.key_up(key.name)
       down.retain(other => other != key)
@@ -202,7 +185,7 @@ test "the legs obey just the keys that are down, whatever pauses there are" {
 
 fn play(tab: BrowserTab, ticks: Int, down: [Key], edit model: Performance) {
   wait_between(0, ticks)
-  for _ in 0..ticks { model.advance(input_from(down)) }
+  for _ in 0..ticks { model.advance(holding(down)) }
   expect shows(tab, model.now())
   expect tab.attribute("Kick", "aria-pressed") == "{down.has(:space)}"
 }

@@ -1,5 +1,8 @@
 import test_tabs { BrowserTab, css, wait }
-import ../helpers { in_note, notes_in, place_of, start, tear_the_costume, wait_for_the_replay }
+import ../helpers {
+  hold_only, in_note, notes_in, place_of, start, tear_the_costume, wait_for_the_replay,
+}
+import ../rules/helpers as rule_helpers { Key }
 
 with test_tabs
 
@@ -60,27 +63,25 @@ test "choosing a note plays from its first tick, and the mark follows the replay
 // step of a test is slow in Chromium, so it looks only every three quarters of a second.
 fn play_a_long_gala() -> BrowserTab {
   tab = start("Gala Night", frame_rate: 4)
-  var tugs = 0, held = List<Text>()
+  var tugs = 0, held = List<Key>()
   for _ in 0..133 {
     partner = place_of(tab, ".partner")
-    var keys = List<Text>()
+    var keys = List<Key>()
     if partner.x.abs() > 25.0 {
-      keys.push(if partner.x < 0.0 { "left" } else { "right" })
+      keys.push(if partner.x < 0.0 { :left } else { :right })
     }
 
-    if partner.y < -115.0 { keys.push("up") }
+    if partner.y < -115.0 { keys.push(:up) }
     if tugs < 20 and keys.is_empty() and tab.has_text(css(".routine"), "Opening step") {
-      keys.push(if tugs % 2 == 0 { "left" } else { "right" })
+      keys.push(if tugs % 2 == 0 { :left } else { :right })
       tugs += 1
     }
 
-    for key in held.filter(key => not keys.has(key)) { tab.key_up(key) }
-    for key in keys.filter(key => not held.has(key)) { tab.key_down(key) }
-    held = keys
+    hold_only(tab, keys, edit held)
     wait(750ms)
   }
 
-  for key in held { tab.key_up(key) }
+  hold_only(tab, [], edit held)
   wait_for_the_replay(tab)
   tab.click("Pause the replay")
   tab

@@ -2,7 +2,7 @@ import test_tabs { BrowserTab, becomes_true, css, wait }
 import ../footwork
 import ../helpers { feet_in, place_of, start, tear_the_costume, transform_of }
 import ../house/anatomy
-import ../rules/horse { Input }
+import ../rules/helpers as rule_helpers { Hold, played_out }
 import ../rules/performance { Performance }
 import ../rules/vector { Vector }
 
@@ -53,8 +53,7 @@ test "both of the replay's pictures draw the very frame that's asked for" {
   set_time_limit(120s)
 
   // With one key held throughout, the rehearsal is over before he has had a random idea.
-  var expected = Performance(:rehearsal, 0)
-  while not expected.is_over() { expected.advance(Input(Vector { x: -1.0 })) }
+  expected = played_out(Performance(:rehearsal, 0), [Hold { key: :left }])
   tab = start("Dress Rehearsal", frame_rate: 4)
   tear_the_costume(tab)
   tab.click("Pause the replay")

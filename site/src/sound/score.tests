@@ -1,10 +1,8 @@
-import ../rules/horse { Input }
+import ../rules/helpers { Hold, played_out }
 import ../rules/performance { Performance }
-import ../rules/vector { Vector }
 
 test "the seam creaks before it rips, and then the band falls silent" {
-  var performance = Performance(:rehearsal, 0)
-  while not performance.is_over() { performance.advance(Input(Vector { x: -1.0 })) }
+  performance = played_out(Performance(:rehearsal, 0), [Hold { key: :left }])
   cues: List<Cue> = performance.frames.flat_map(cues_in)
 
   rip = cues.find(:rip) else panic("it never ripped")
