@@ -1,6 +1,7 @@
 import test_tabs { BrowserTab, css, wait }
 import ./helpers {
-  feet_in, hold_only, keys_called_for, place_of, retake_note, start, tear_the_costume, transform_of,
+  feet_in, gauge, hold_only, is_curtain_falling, keys_called_for, place_of, prompt_box, retake_note,
+  start, tear_the_costume, transform_of,
 }
 import ./rules/helpers as rule_helpers { Key }
 import ./rules/routine { Routine }
@@ -81,8 +82,8 @@ test "the cloth goes taut, then strains, and then shows each stitch that it has 
 // Holds whichever keys the prompter names, until the curtain starts to fall.
 fn obey_the_prompter(tab: BrowserTab) {
   var held = List<Key>()
-  while tab.count(css(".curtain.falling")) == 0 {
-    hold_only(tab, keys_called_for(tab.texts(css(".prompt"))[0]), edit held)
+  while not is_curtain_falling(tab) {
+    hold_only(tab, keys_called_for(prompt_box(tab)), edit held)
     wait(250ms)
   }
 }
@@ -98,15 +99,15 @@ test "nothing of the player's is drawn over his shoes, in any opening step" {
   var unseen: List<Routine> = Routine.all, held = List<Key>()
   while not unseen.is_empty() {
     // The gauge names a routine once its opening step is over.
-    gauge = tab.texts(css(".routine"))[0]
-    unseen.retain(routine => not gauge.starts_with("The {routine.label}:"))
-    is_opening = gauge.starts_with("Opening step")
-    advice = if is_opening { "↑ and Space" } else { tab.texts(css(".prompt"))[0] }
+    reading = gauge(tab)
+    unseen.retain(routine => not reading.starts_with("The {routine.label}:"))
+    is_opening = reading.starts_with("Opening step")
+    advice = if is_opening { "↑ and Space" } else { prompt_box(tab) }
     hold_only(tab, keys_called_for(advice), edit held)
     wait(250ms)
     expect is_only_cloth_over_his_shoes(tab)
 
-    if tab.count(css(".curtain.falling")) == 1 {
+    if is_curtain_falling(tab) {
       hold_only(tab, [], edit held)
       tab.click("Pause")
       tab.click("Start over")

@@ -1,8 +1,9 @@
 // Retakes and Go, as they're played on the page.
 import test_tabs { BrowserTab, becomes_true, css, role, wait }
 import ./helpers {
-  feet_in, gauge, hold_only, in_note, notes_in, place_of, retake_note, shows, start,
-  tear_the_costume, wait_between, wait_for_the_replay,
+  feet_in, gauge, hold_only, in_note, is_curtain_falling, lit_buttons, notes_in, place_of,
+  prompt_box, retake_note, stage_matches, start, stitches, tally, tear_the_costume, wait_between,
+  wait_for_the_replay,
 }
 import ./rules/helpers as rule_helpers { Hold, Key, played_out }
 import ./rules/horse { Input }
@@ -29,8 +30,8 @@ test "a retake stands still for its count-in, and then an idle player gets the s
 
   retake_note(tab, 2)
   always(
-    () => shows(tab, frames[270])
-      and tab.texts(css(".tally dd")) == ["1 of 4", "10", "1:16"]
+    () => stage_matches(tab, frames[270])
+      and tally(tab) == ["1 of 4", "10", "1:16"]
       and tab.is_visible(role(:alert))
       and tab.count(css(".curtain")) == 0,
     () => {
@@ -41,9 +42,9 @@ test "a retake stands still for its count-in, and then an idle player gets the s
   )
 
   wait(27ms)
-  expect sign(tab) == ["Retake"] and shows(tab, frames[271])
+  expect sign(tab) == ["Retake"] and stage_matches(tab, frames[271])
   wait(17ms)
-  expect shows(tab, frames[272]) and tab.texts(css(".tally dd"))[1] == "9"
+  expect stage_matches(tab, frames[272]) and stitches(tab) == "9"
 
   wait_for_the_replay(tab)
   expect notes_in(tab) == notes and tab.texts(css(".story")) == story and says_retake(tab)
@@ -57,7 +58,7 @@ test "however slow the machine, the warning is seen for the whole count-in befor
   tab.set_frame_rate(1)
   retake_note(tab, 2)
   var sightings = 0
-  while tab.texts(css(".tally dd"))[1] == "10" {
+  while stitches(tab) == "10" {
     expect tab.is_visible(role(:alert))
     sightings += 1
     wait(1s)
@@ -83,12 +84,12 @@ test "a pause during the count-in starts it again, but a later one brings no cou
   tab.click("On with the show")
   expect sign(tab) == ["Retake in 2"]
   wait(1990ms)
-  expect sign(tab) == ["Retake in 1"] and shows(tab, Performance(:matinee, 0).now())
+  expect sign(tab) == ["Retake in 1"] and stage_matches(tab, Performance(:matinee, 0).now())
 
   wait(500ms)
   tab.press("p")
   tab.click("On with the show")
-  expect sign(tab) == ["Retake"] and not shows(tab, Performance(:matinee, 0).now())
+  expect sign(tab) == ["Retake"] and not stage_matches(tab, Performance(:matinee, 0).now())
 }
 
 test "a key that's down at the end of the count-in counts from the next tick, whenever it went down" {
@@ -111,9 +112,9 @@ test "a key that's down at the end of the count-in counts from the next tick, wh
   wait(1900ms)
   if moment == "in the count" { tab.key_down("left") }
   wait(100ms)
-  expect shows(tab, frames[0])
+  expect stage_matches(tab, frames[0])
   wait(500ms)
-  expect shows(tab, frames[30])
+  expect stage_matches(tab, frames[30])
 }
 
 test "a key that has been let go during a count-in doesn't count" {
@@ -207,11 +208,11 @@ test "R starts the same retake again, and going back finds the old performance u
   retake_note(tab, 2)
   for way in ["R", "R while paused", "button"] {
     wait(7s)
-    expect not shows(tab, first)
+    expect not stage_matches(tab, first)
     if way != "R" { tab.press("p") }
     if way == "button" { tab.click("Take it again") } else { tab.press("r") }
     expect sign(tab) == ["Retake in 2"] and tab.count(role(:dialog)) == 0
-    always(() => shows(tab, first), () => wait(2s))
+    always(() => stage_matches(tab, first), () => wait(2s))
   }
 
   tab.press("p")
@@ -229,7 +230,7 @@ test "a retake can be given up, or begun again, even as its curtain falls" {
   // Pulling the other way gives other notes.
   retake_note(tab, 1)
   tab.key_down("down")
-  expect becomes_true(30s, () => tab.count(css(".curtain.falling")) == 1)
+  expect becomes_true(30s, () => is_curtain_falling(tab))
   tab.key_up("down")
   if each(true, false) {
     tab.press("r")
@@ -303,7 +304,7 @@ fn play_well(tab: BrowserTab, show: Show) {
     }
   }
 
-  expect shows(tab, mirror)
+  expect stage_matches(tab, mirror)
 }
 
 fn keys_in(input: Input) -> List<Key> {
@@ -399,7 +400,7 @@ test "a step that the clock cut short at its first tick still gets its count-in"
   retake_note(tab, 25)
   always(() => tab.count(css(".curtain")) == 0, () => wait(1990ms))
   wait(100ms)
-  expect tab.count(css(".curtain.falling")) == 1
+  expect is_curtain_falling(tab)
   wait_for_the_replay(tab)
   expect notes_in(tab) == notes and tab.value("Place in the replay") == "5400"
 }
@@ -471,7 +472,7 @@ fn dance_briskly(tab: BrowserTab, from: Int) {
     wait_between(first + 209, first + 210)
   }
 
-  expect gauge(tab) == opening_step and tab.texts(css(".tally dd"))[1..] == ["10", "1:10"]
+  expect gauge(tab) == opening_step and tally(tab)[1..] == ["10", "1:10"]
 }
 
 test "the time that Go saves stays on the clock, in the notes and in a retake" {
@@ -493,7 +494,7 @@ test "the time that Go saves stays on the clock, in the notes and in a retake" {
 
   retake_note(tab, 2)
   first = played_out(Performance(:rehearsal, 0), [Hold { key: :up, from: 90, to: 209 }], taps: [90])
-  always(() => shows(tab, first.frames[210]), () => wait(2s))
+  always(() => stage_matches(tab, first.frames[210]), () => wait(2s))
   dance_briskly(tab, 210)
   tear_the_costume(tab)
   expect notes_in(tab) == notes and pictures_at(tab, ticks) == pictures
@@ -553,12 +554,12 @@ test "G doesn't move the legs, or keep a tug spent" {
   tab.click("Start over")
   wait(1s)
   tab.key_repeat("g")
-  expect tab.texts(css(".pad [aria-pressed=true]")) == ["Go"]
+  expect lit_buttons(tab) == ["Go"]
   tab.key_down("down")
   wait(750ms)
   tab.key_down("right")
-  expect tab.has_text(css(".prompt"), "Now let go!")
+  expect prompt_box(tab).contains("Now let go!")
   tab.key_up("down")
   wait(100ms)
-  expect not tab.has_text(css(".prompt"), "Now let go!")
+  expect not prompt_box(tab).contains("Now let go!")
 }

@@ -1,5 +1,5 @@
 // Steps and questions that the page tests share.
-import test_tabs { BrowserTab, becomes_true, css, open_tab, wait }
+import test_tabs { BoundingBox, BrowserTab, becomes_true, css, open_tab, wait }
 import ./footwork { Feet, Foot }
 import ./rules/frame { Frame }
 import ./rules/helpers { Key }
@@ -27,6 +27,23 @@ pub fn window_sizes() -> List<(Int, Int)> {
   sizes
 }
 
+pub fn is_inside(inner: BoundingBox, outer: BoundingBox) -> Bool {
+  outer.x <= inner.x
+    and inner.x + inner.width <= outer.x + outer.width
+    and outer.y <= inner.y
+    and inner.y + inner.height <= outer.y + outer.height
+}
+
+// With an overhang, it may stick out by that many pixels at the top and the bottom.
+pub fn is_in_window(box: BoundingBox, width: Int, height: Int, overhang: F64 = 0.0) -> Bool {
+  is_inside(box, BoundingBox {
+    x: 0.0,
+    y: -overhang,
+    width: F64(width),
+    height: F64(height) + 2.0 * overhang,
+  })
+}
+
 // Plays from one tick to another. A key that goes down next counts from the tick after that.
 pub fn wait_between(earlier: Int, later: Int) { wait(1s * (later - earlier) / ticks_per_second) }
 
@@ -47,7 +64,31 @@ pub fn keys_called_for(advice: Str) -> List<Key> {
   key_words.filter(((word, _)) => advice.contains(word)).map(((_, key)) => key)
 }
 
-pub fn gauge(tab: BrowserTab) -> Text { tab.texts(css(".routine"))[0] }
+pub fn gauge(tab: BrowserTab) -> Text { only_text(tab, ".routine") }
+
+pub fn prompt_box(tab: BrowserTab) -> Text { only_text(tab, ".prompt") }
+
+fn only_text(tab: BrowserTab, selector: Str) -> Text {
+  [text] = tab.texts(css(selector)) else panic("there isn't just one of those")
+  text
+}
+
+// The marks, the stitches and the time that's left.
+pub fn tally(tab: BrowserTab) -> List<Text> { tab.texts(css(".tally dd")) }
+
+pub fn stitches(tab: BrowserTab) -> Text { tally(tab)[1] }
+
+pub fn time_left(tab: BrowserTab) -> Text { tally(tab)[2] }
+
+// A button that's stuck down mustn't go unnoticed by being hidden.
+pub fn lit_buttons(tab: BrowserTab) -> List<Text> {
+  lit = css(".pad [aria-pressed=true]")
+  symbols = tab.texts(lit)
+  expect symbols.size == tab.count(lit)
+  symbols
+}
+
+pub fn is_curtain_falling(tab: BrowserTab) -> Bool { tab.count(css(".curtain.falling")) == 1 }
 
 // The arguments of one step in an element's transform, such as "rotate".
 pub fn transform_of(tab: BrowserTab, selector: Str, step: Str) -> List<F64> {
@@ -63,13 +104,13 @@ pub fn place_of(tab: BrowserTab, selector: Str) -> Vector {
 }
 
 // Whether the stage has both halves, the marks, the stitches and his opening step as in this frame.
-pub fn shows(tab: BrowserTab, now: Frame) -> Bool {
+pub fn stage_matches(tab: BrowserTab, now: Frame) -> Bool {
   (hind, partner) = (now.horse.hind, now.horse.relative(now.horse.hind))
   progress = "width: {(now.mind.progress() * 100.0).round()}%;"
-  tally = ["{now.marks_hit} of {now.show.marks().size}", "{now.seam.stitches}"]
+  figures = ["{now.marks_hit} of {now.show.marks().size}", "{now.seam.stitches}"]
   place_of(tab, ".floor").distance_to(Vector { x: -hind.x, y: hind.y }) < 0.1
     and place_of(tab, ".partner").distance_to(Vector { x: -partner.x, y: partner.y }) < 0.1
-    and tab.texts(css(".tally dd"))[..2] == tally
+    and tally(tab)[..2] == figures
     and tab.attribute(css(".routine .level"), "style") == progress
 }
 

@@ -1,5 +1,7 @@
 import test_tabs { BrowserTab, becomes_true, css, open_blank_tab, open_tab, wait }
-import ../helpers { feet_in, place_of, start, tear_the_costume, window_sizes }
+import ../helpers {
+  feet_in, is_curtain_falling, is_in_window, place_of, start, tally, tear_the_costume, window_sizes,
+}
 import ../rules/routine { Routine }
 import ../telltales { looks_like }
 
@@ -12,7 +14,7 @@ test "each ticket opens its own show, and only the rehearsal has a prompter" {
     ("Gala Night", "0 of 6", "1:40", 0),
   )
   tab = start(title)
-  expect tab.texts(css(".tally dd")) == [marks, "10", time]
+  expect tally(tab) == [marks, "10", time]
   expect tab.count(css(".prompt")) == prompts
 }
 
@@ -58,7 +60,7 @@ test "a bad night doesn't replace a better review" {
 test "once the curtain starts to fall, the show's stars are kept however the player leaves" {
   tab = start("Gala Night", frame_rate: 4)
   tab.key_down("left")
-  expect becomes_true(30s, () => tab.count(css(".curtain.falling")) == 1)
+  expect becomes_true(30s, () => is_curtain_falling(tab))
   wait(each(0s, 500ms))
   match each("reload", "away", "Start over", "Choose a show", "On with the show") {
     "reload" => {}
@@ -77,12 +79,7 @@ test "once the curtain starts to fall, the show's stars are kept however the pla
 }
 
 fn count_shows_in_sight(tab: BrowserTab, width: Int, height: Int) -> Int {
-  tab.bounding_boxes(css(".ticket")).count(box => {
-    box.x >= 0.0
-      and box.x + box.width <= F64(width)
-      and box.y >= 0.0
-      and box.y + box.height <= F64(height)
-  })
+  tab.bounding_boxes(css(".ticket")).count(box => is_in_window(box, width, height))
 }
 
 test "Choose a show brings all three into sight, from the replay or the pause screen" {

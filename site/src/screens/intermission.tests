@@ -2,14 +2,13 @@
 import random
 import test_tabs { BrowserTab, css, role, wait }
 import ../helpers {
-  notes_in, retake_note, shows, start, tear_the_costume, wait_between, wait_for_the_replay,
+  notes_in, retake_note, stage_matches, start, stitches, tear_the_costume, time_left, wait_between,
+  wait_for_the_replay,
 }
 import ../rules/helpers as rule_helpers { Key, holding, played_out }
 import ../rules/performance { Performance }
 
 with test_tabs
-
-fn stitches(tab: BrowserTab) -> Text { tab.texts(css(".tally dd"))[1] }
 
 // Dances the gala's cancan, and holds ↑ from tick 266. It has played tick 296.
 fn gallop_partway() -> BrowserTab {
@@ -107,7 +106,7 @@ test "a key that's down from before a fresh show doesn't count, with or without 
   }
 
   wait_between(30, 60)
-  expect shows(tab, played_out(Performance(:matinee, 0), []).frames[60])
+  expect stage_matches(tab, played_out(Performance(:matinee, 0), []).frames[60])
 }
 
 test "M switches the sound once in a pause, and the game stays paused" {
@@ -121,7 +120,7 @@ test "M switches the sound once in a pause, and the game stays paused" {
   expect tab.stored(:local, "muted") == "true" and tab.is_visible("Intermission")
   tab.press("m")
   tab.click("On with the show")
-  expect tab.is_visible("Turn the sound off") and tab.texts(css(".tally dd"))[2] == "1:30"
+  expect tab.is_visible("Turn the sound off") and time_left(tab) == "1:30"
 }
 
 const switched_keys: List<Key> = [:up, :down, :s, :left, :d, :space]
@@ -140,9 +139,9 @@ fn switch_keys(tab: BrowserTab, edit down: List<Key>, edit rng: random.Rng) {
   }
 }
 
-type Pausing = by_p | by_escape | by_mouse | by_leaving
+type WayToPause = by_p | by_escape | by_mouse | by_leaving
 
-fn Pausing.begin(self, tab: BrowserTab, edit down: List<Key>) {
+fn WayToPause.begin(self, tab: BrowserTab, edit down: List<Key>) {
   match self {
     :by_p => tab.press("p")
     :by_escape => tab.press("escape")
@@ -170,7 +169,7 @@ test "the legs obey just the keys that are down, whatever pauses there are" {
   for _ in 0..12 {
     switch_keys(tab, edit down, edit rng)
     play(tab, 10, down, edit model)
-    Pausing.all[rng.below(Pausing.all.size)].begin(tab, edit down)
+    WayToPause.all[rng.below(WayToPause.all.size)].begin(tab, edit down)
     switch_keys(tab, edit down, edit rng)
 
     // Space presses the button that has the focus, so it may have ended the pause already.
@@ -186,6 +185,6 @@ test "the legs obey just the keys that are down, whatever pauses there are" {
 fn play(tab: BrowserTab, ticks: Int, down: [Key], edit model: Performance) {
   wait_between(0, ticks)
   for _ in 0..ticks { model.advance(holding(down)) }
-  expect shows(tab, model.now())
+  expect stage_matches(tab, model.now())
   expect tab.attribute("Kick", "aria-pressed") == "{down.has(:space)}"
 }

@@ -1,6 +1,7 @@
 import test_tabs { BrowserTab, css, wait }
 import ../helpers {
-  hold_only, in_note, notes_in, place_of, start, tear_the_costume, wait_for_the_replay,
+  gauge, hold_only, in_note, is_in_window, notes_in, place_of, start, tear_the_costume,
+  wait_for_the_replay,
 }
 import ../rules/helpers as rule_helpers { Key }
 
@@ -72,7 +73,7 @@ fn play_a_long_gala() -> BrowserTab {
     }
 
     if partner.y < -115.0 { keys.push(:up) }
-    if tugs < 20 and keys.is_empty() and tab.has_text(css(".routine"), "Opening step") {
+    if tugs < 20 and keys.is_empty() and gauge(tab).contains("Opening step") {
       keys.push(if tugs % 2 == 0 { :left } else { :right })
       tugs += 1
     }
@@ -85,14 +86,6 @@ fn play_a_long_gala() -> BrowserTab {
   wait_for_the_replay(tab)
   tab.click("Pause the replay")
   tab
-}
-
-fn is_in_window(tab: BrowserTab, target: Str, width: Int, height: Int) -> Bool {
-  box = tab.bounding_box(target)
-  box.x >= 0.0
-    and box.x + box.width <= F64(width)
-    and box.y >= -0.5
-    and box.y + box.height <= F64(height) + 0.5
 }
 
 test "forty notes leave the picture and the review alone, and the last can be reached" {
@@ -114,7 +107,8 @@ test "forty notes leave the picture and the review alone, and the last can be re
     tab.type("Place in the replay", "0")
     tab.focus("Choose a show")
     for _ in 1..count * 2 { tab.press("tab") }
-    expect tab.is_focused(last) and is_in_window(tab, last, width, height)
+    expect tab.is_focused(last)
+    expect is_in_window(tab.bounding_box(last), width, height, overhang: 0.5)
     tab.press("enter")
     expect marked(tab) == last_time
 
@@ -127,7 +121,8 @@ test "forty notes leave the picture and the review alone, and the last can be re
     expect marked(tab) == last_time
 
     tab.press("tab")
-    expect tab.is_focused(retake) and is_in_window(tab, retake, width, height)
+    expect tab.is_focused(retake)
+    expect is_in_window(tab.bounding_box(retake), width, height, overhang: 0.5)
     box = tab.bounding_box(retake)
     tab.point_at(retake, box.width / 2.0, box.height / 2.0)  // This fails if it's covered.
   }

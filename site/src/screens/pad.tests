@@ -1,7 +1,7 @@
 import test_tabs { BrowserTab, css, wait }
 import ../helpers {
-  gauge, notes_in, place_of, retake_note, start, tear_the_costume, wait_between,
-  wait_for_the_replay,
+  gauge, is_in_window, lit_buttons, notes_in, place_of, prompt_box, retake_note, start,
+  tear_the_costume, wait_between, wait_for_the_replay,
 }
 
 with test_tabs
@@ -15,9 +15,9 @@ test "two thumbs hold two buttons, and an interrupted touch lets go of both" {
   wait(600ms)
   partner = place_of(tab, ".partner")
   expect partner.x > 15.0 and partner.y > -85.0
-  expect tab.texts(css(".pad [aria-pressed=true]")) == ["↑", "←"]
+  expect lit_buttons(tab) == ["↑", "←"]
   tab.cancel_touch()
-  expect tab.count(css(".pad [aria-pressed=true]")) == 0
+  expect lit_buttons(tab) == []
 }
 
 test "a button is released even if the pointer has slid off it" {
@@ -26,9 +26,9 @@ test "a button is released even if the pointer has slid off it" {
   tab.hover("Kick")
   tab.pointer_down()
   tab.point_at("Kick", 500.0, -300.0)
-  expect tab.texts(css(".pad [aria-pressed=true]")) == ["Kick"]
+  expect lit_buttons(tab) == ["Kick"]
   tab.pointer_up()
-  expect tab.count(css(".pad [aria-pressed=true]")) == 0
+  expect lit_buttons(tab) == []
 }
 
 test "a button that's held as a show ends isn't stuck in its retake, but is held through an R" {
@@ -38,13 +38,13 @@ test "a button that's held as a show ends isn't stuck in its retake, but is held
   wait_for_the_replay(tab)
   tab.finger_up()
   retake_note(tab, 1)
-  expect tab.count(css(".pad [aria-pressed=true]")) == 0
+  expect lit_buttons(tab) == []
 
   tab.finger_down("Kick", 20.0, 20.0)
   tab.press("r")
-  expect tab.texts(css(".pad [aria-pressed=true]")) == ["Kick"]
+  expect lit_buttons(tab) == ["Kick"]
   tab.finger_up()
-  expect tab.count(css(".pad [aria-pressed=true]")) == 0
+  expect lit_buttons(tab) == []
 }
 
 test "every screen fits a phone" {
@@ -52,7 +52,7 @@ test "every screen fits a phone" {
   tab = start("Dress Rehearsal", frame_rate: 4)
   tab.resize(360, 640)
   pad = tab.bounding_box(css(".pad"))
-  expect pad.x + pad.width <= 360.0 and pad.y + pad.height <= 640.0
+  expect is_in_window(pad, 360, 640)
   expect not pad.overlaps(tab.bounding_box(css(".prompt")))
   tear_the_costume(tab)
   expect not tab.overflows_horizontally(css("html"))
@@ -90,15 +90,15 @@ test "a tug ends with the key or button that made it, whatever else is down" {
   wait(750ms)
   second.press(tab)
   wait(50ms)
-  expect tab.has_text(css(".prompt"), "Now let go!")
+  expect prompt_box(tab).contains("Now let go!")
   first.release(tab)
   wait(100ms)
-  expect not tab.has_text(css(".prompt"), "Now let go!")
+  expect not prompt_box(tab).contains("Now let go!")
 
   wait(700ms)
   second.release(tab)
   wait(2500ms)
-  expect tab.has_text(css(".routine"), "The {outcome}:")
+  expect gauge(tab).contains("The {outcome}:")
 }
 
 test "on a phone held either way, one finger says Go while another trots" {
@@ -109,14 +109,13 @@ test "on a phone held either way, one finger says Go while another trots" {
   buttons = tab.bounding_boxes(css(".pad button"))
   expect buttons.size == 6
   for button in buttons {
-    expect button.x >= 0.0 and button.x + button.width <= F64(width) and button.width >= 44.0
-    expect button.y >= 0.0 and button.y + button.height <= F64(height) and button.height >= 44.0
+    expect is_in_window(button, width, height) and button.width >= 44.0 and button.height >= 44.0
   }
 
   wait_between(0, 89)
   tab.finger_down("Go", 20.0, 20.0)
   tab.finger_down("Forward", 20.0, 20.0, finger: 2)
-  expect tab.texts(css(".pad [aria-pressed=true]")) == ["↑", "Go"]
+  expect lit_buttons(tab) == ["↑", "Go"]
   wait_between(89, 90)
   expect gauge(tab) == "The trot: in step"
   wait_between(90, 209)

@@ -1,6 +1,6 @@
 import test_tabs { BrowserTab, becomes_true, css, wait }
 import ../footwork
-import ../helpers { feet_in, place_of, start, tear_the_costume, transform_of }
+import ../helpers { feet_in, place_of, start, tally, tear_the_costume, transform_of }
 import ../house/anatomy
 import ../rules/helpers as rule_helpers { Hold, played_out }
 import ../rules/performance { Performance }
@@ -19,7 +19,7 @@ fn expected_places(tab: BrowserTab) -> List<Vector> {
   )
 }
 
-fn shows(tab: BrowserTab, places: [Vector]) -> Bool {
+fn are_halves_seen_at(tab: BrowserTab, places: [Vector]) -> Bool {
   // The pictures round to a tenth.
   place_of(tab, ".front-half").distance_to(places[0]) < 0.25
     and place_of(tab, ".back-half").distance_to(places[1]) < 0.25
@@ -44,7 +44,7 @@ test "the audience sees both halves in each place that the player was shown, in 
     latest = (i + 1) * 42
     expect 7.any_below(lag => {
       tab.type("Place in the replay", "{latest - lag}")
-      shows(tab, places)
+      are_halves_seen_at(tab, places)
     })
   }
 }
@@ -70,7 +70,7 @@ test "both of the replay's pictures draw the very frame that's asked for" {
       expect tab.attribute(css(".horse path:nth-child({i + 2})"), "d") == outlines[i]
     }
 
-    expect shows(tab, expected_places(tab))
+    expect are_halves_seen_at(tab, expected_places(tab))
     expect transform_of(tab, ".floor", "rotate") == [now.horse.heading]
     (drawn, feet) = (feet_in(tab, ".partner"), footwork.front_feet(now.mind))
     expect drawn.left.at.x.is_near(feet.left.at.x, 0.1)
@@ -141,7 +141,7 @@ test "a highlight plays from just before its moment" {
   expect not tab.has_text(css(".caption"), "spotlight")
   wait(1700ms)
   expect tab.texts(css(".caption")) == ["Into spotlight 1"]
-  expect shows(tab, expected_places(tab))
+  expect are_halves_seen_at(tab, expected_places(tab))
 }
 
 test "going on again starts afresh, and leads to a new replay" {
@@ -149,7 +149,7 @@ test "going on again starts afresh, and leads to a new replay" {
   tab = short_disaster()
   wait(1s)
   tab.click("Go on again")
-  expect tab.texts(css(".tally dd")) == ["0 of 4", "10", "1:20"]
+  expect tally(tab) == ["0 of 4", "10", "1:20"]
   tear_the_costume(tab)
   expect tab.texts(css(".highlights button")) == ["0:03 One horse becomes two"]
   expect tab.has_text(css(".clock"), "/ 0:07")

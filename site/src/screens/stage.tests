@@ -1,6 +1,9 @@
 import test_tabs { becomes_true, css, open_tab, role, wait }
 import ../footwork { Feet }
-import ../helpers { feet_in, place_of, retake_note, start, tear_the_costume, window_sizes }
+import ../helpers {
+  feet_in, gauge, is_in_window, place_of, prompt_box, retake_note, start, stitches, tally,
+  tear_the_costume, window_sizes,
+}
 import ../rules/routine { Routine }
 import ../telltales { looks_like }
 
@@ -27,7 +30,7 @@ fn styles_of(name: Str) -> List<(Text, Text)> {
 
 test "the tally and the gauges follow the first routine" {
   tab = start("Dress Rehearsal")
-  expect tab.texts(css(".tally dd")) == ["0 of 4", "10", "1:20"]
+  expect tally(tab) == ["0 of 4", "10", "1:20"]
   expect tab.texts(css(".gauge")) == ["Opening step: watch his feet", "The cloth: easy"]
   expect tab.is_visible("Foot forward: that's a trot. Get ready to hold ↑.")
 
@@ -37,7 +40,7 @@ test "the tally and the gauges follow the first routine" {
   tab.key_down("up")
   wait(1200ms)
   expect tab.texts(css(".gauge")) == ["The trot: in step", "The cloth: easy"]
-  expect tab.texts(css(".tally dd")) == ["1 of 4", "10", "1:16"]
+  expect tally(tab) == ["1 of 4", "10", "1:16"]
   expect tab.is_visible("A cheer! That was mark 1.")
   wait(500ms)
   expect tab.is_visible("Applause for the trot!")
@@ -59,7 +62,7 @@ test "a nudge leaves his mind alone, and a firm tug changes it" {
   wait(300ms)
   tab.key_up("right")
   wait(1s)
-  expect tab.has_text(css(".prompt"), "trot")
+  expect prompt_box(tab).contains("trot")
 
   tab.key_down("right")
   wait(700ms)
@@ -67,9 +70,9 @@ test "a nudge leaves his mind alone, and a firm tug changes it" {
     and tab.is_visible("That told him. Now let go!")
   tab.key_up("right")
   wait(2s)
-  expect tab.texts(css(".routine")) == ["Opening step: watch his feet"]
+  expect gauge(tab) == "Opening step: watch his feet"
   wait(500ms)
-  expect tab.has_text(css(".routine"), "The right wheel")
+  expect gauge(tab).contains("The right wheel")
 }
 
 test "in every show, his shoes are seen to give a routine away for a second before he dances it" {
@@ -89,13 +92,13 @@ test "in every show, his shoes are seen to give a routine away for a second befo
   tab.key_down(tug)
 
   var seen = List<Feet>()
-  while tab.has_text(css(".routine"), "Opening step") and seen.size < 40 {
+  while gauge(tab).contains("Opening step") and seen.size < 40 {
     seen.push(feet_in(tab, ".partner"))
     wait(100ms)
     if seen.size == 8 { tab.key_up(tug) }
   }
 
-  expect tab.has_text(css(".routine"), "The {routine.label}:")
+  expect gauge(tab).contains("The {routine.label}:")
   expect seen.size >= 10
   for feet in seen[seen.size - 10..] {
     expect Routine.all.filter(other => looks_like(feet, other)) == [routine]
@@ -108,15 +111,15 @@ test "the warning is on the screen before a stitch goes, however slow the machin
   expect not tab.is_visible(role(:alert))
   tab.key_down("left")
   expect becomes_true(10s, () => tab.is_visible(role(:alert)))
-  expect tab.texts(css(".tally dd"))[1] == "10"
+  expect stitches(tab) == "10"
   expect becomes_true(60s, () => tab.texts(css(".strain")) == ["The cloth: split"])
-  expect tab.texts(css(".tally dd"))[1] == "0"
+  expect stitches(tab) == "0"
 }
 
 test "in every show, the banner is up just while the cloth is drawn stretched, time after time" {
   set_time_limit(120s)
   tab = start(each("Dress Rehearsal", "Matinée", "Gala Night"), frame_rate: 10)
-  var warnings = 0, frames_warned = 0, stitches = "10"
+  var warnings = 0, frames_warned = 0, stitches_seen = "10"
   for _ in 0..150 {
     // The player pulls until a stitch or two have gone, and then comes back for a moment.
     key = if frames_warned >= 10 { "right" } else { "left" }
@@ -125,10 +128,10 @@ test "in every show, the banner is up just while the cloth is drawn stretched, t
     tab.key_up(key)
 
     // A frame is 6 ticks, so the 45 before a stitch goes are seen in at least 7.
-    remaining = tab.texts(css(".tally dd"))[1]
-    expect remaining == stitches or frames_warned >= 7
-    stitches = remaining
-    if stitches == "0" or warnings == 3 { break }
+    remaining = stitches(tab)
+    expect remaining == stitches_seen or frames_warned >= 7
+    stitches_seen = remaining
+    if stitches_seen == "0" or warnings == 3 { break }
 
     partner = place_of(tab, ".partner")
     stretch = partner.x.hypot(min(partner.y + 100.0, 0.0))
@@ -138,14 +141,14 @@ test "in every show, the banner is up just while the cloth is drawn stretched, t
     if frames_warned == 1 { warnings += 1 }
   }
 
-  expect stitches != "10" and warnings >= 2
+  expect stitches_seen != "10" and warnings >= 2
 }
 
 test "the banner is up for the three quarters of a second before the first stitch goes" {
   tab = start("Matinée")
   tab.key_down("left")
   var warned_for = 0ms
-  while tab.texts(css(".tally dd"))[1] == "10" {
+  while stitches(tab) == "10" {
     warned_for = if tab.is_visible(role(:alert)) { warned_for + 50ms } else { 0ms }
     wait(50ms)
   }
@@ -169,8 +172,7 @@ test "the banner is inside the window, with nothing over it, on a screen of any 
   for (width, height) in window_sizes() {
     tab.resize(width, height)
     banner = tab.bounding_box(role(:alert))
-    expect banner.x >= 0.0 and banner.x + banner.width <= F64(width)
-    expect banner.y >= 0.0 and banner.y + banner.height <= F64(height)
+    expect is_in_window(banner, width, height)
 
     // This fails if something else is at that point.
     tab.point_at(role(:alert), banner.width / 2.0, banner.height / 2.0)
@@ -196,7 +198,7 @@ test "the curtain has had its time to rise before the first tick is played" {
     () => tab.attribute(css(".routine .level"), "style") == "width: 0%;",
     () => wait(Duration.from_ms(times.sum().to_int_clamped())),
   )
-  expect tab.texts(css(".routine")) == ["Opening step: watch his feet"]
+  expect gauge(tab) == "Opening step: watch his feet"
 }
 
 test "an opening step is seen before its dance, however slow the machine" {
@@ -204,18 +206,18 @@ test "an opening step is seen before its dance, however slow the machine" {
   var sightings = 0
   for _ in 0..10 {
     wait(1s)
-    if tab.has_text(css(".routine"), "The cancan") { break }
+    if gauge(tab).contains("The cancan") { break }
     if looks_like(feet_in(tab, ".partner"), :cancan) { sightings += 1 }
   }
 
-  expect tab.has_text(css(".routine"), "The cancan") and sightings >= 3
+  expect gauge(tab).contains("The cancan") and sightings >= 3
 }
 
 test "after a tug at the end of a gallop, picture and cloth have room for any opening step" {
   tab = start("Gala Night", frame_rate: 10)
   wait(6s)
   tab.key_down("down")
-  expect becomes_true(1s, () => tab.has_text(css(".routine"), "Opening step"))
+  expect becomes_true(1s, () => gauge(tab).contains("Opening step"))
 
   partner = place_of(tab, ".partner")
   expect partner.y < -200.0
@@ -244,8 +246,7 @@ test "nothing on a screen of any shape hides his shoes, even when he is far ahea
       overlays =
         tab.bounding_boxes(css(".curtain, .tally, .gauge, .news p, .crib, .prompt, .pad button"))
       for shoe in tab.bounding_boxes(css(".partner .upper")) {
-        expect shoe.x >= 0.0 and shoe.x + shoe.width <= F64(width) and shoe.width > 10.0
-        expect shoe.y >= 0.0 and shoe.y + shoe.height <= F64(height)
+        expect is_in_window(shoe, width, height) and shoe.width > 10.0
         expect not overlays.any(overlay => overlay.overlaps(shoe))
       }
     }
@@ -265,8 +266,7 @@ test "on a screen of any shape, a retake's count-in hides neither his shoes nor 
   for (width, height) in window_sizes() {
     tab.resize(width, height)
     sign = tab.bounding_box(css(".retake.counting"))
-    expect sign.x >= 0.0 and sign.x + sign.width <= F64(width)
-    expect sign.y >= 0.0 and sign.y + sign.height <= F64(height)
+    expect is_in_window(sign, width, height)
     parts =
       tab.bounding_boxes(css(".partner .upper, .stitch, .news p, .gauge, .prompt, .stage button"))
     expect not parts.any(part => part.overlaps(sign))
@@ -280,8 +280,7 @@ test "on a screen of any shape, the buttons and words are in the window and clea
     tab.resize(width, height)
     parts = tab.bounding_boxes(css(".stage button, .tally, .gauge, .prompt"))
     for i, part in parts {
-      expect part.x >= 0.0 and part.x + part.width <= F64(width)
-      expect part.y >= 0.0 and part.y + part.height <= F64(height)
+      expect is_in_window(part, width, height)
       expect not parts[..i].any(other => other.overlaps(part))
     }
   }
@@ -311,7 +310,7 @@ test "a pause stops the clock, and only leaving the window lets go of the keys" 
   wait(30s)
   tab.click("On with the show")
   wait(1500ms)
-  expect tab.texts(css(".tally dd")) == ["0 of 4", "10", "1:19"]
+  expect tally(tab) == ["0 of 4", "10", "1:19"]
   expect (place_of(tab, ".partner").x == 0.0) == (way == "away")
 }
 
@@ -324,15 +323,15 @@ test "holding Escape a little too long doesn't undo the pause" {
   expect tab.is_visible("Intermission")
 }
 
-type Pausing = not_at_all | before_the_key | while_it_is_down
+type PauseTiming = not_at_all | before_the_key | while_it_is_down
 
 // Whether the show is paused once the key has been let go, and whether the sound was switched.
-fn after_holding(key: Str, pausing: Pausing, repeats: Int) -> (Bool, Bool) {
+fn after_holding(key: Str, timing: PauseTiming, repeats: Int) -> (Bool, Bool) {
   tab = start("Gala Night", frame_rate: 4, has_sound: true)
   setting = tab.stored(:local, "muted")
-  if pausing == :before_the_key { tab.click("Pause") }
+  if timing == :before_the_key { tab.click("Pause") }
   tab.key_down(key)
-  if pausing == :while_it_is_down and tab.count(role(:dialog)) == 0 { tab.click("Pause") }
+  if timing == :while_it_is_down and tab.count(role(:dialog)) == 0 { tab.click("Pause") }
   for _ in 0..repeats { tab.key_repeat(key) }
   tab.key_up(key)
 
@@ -344,8 +343,8 @@ fn after_holding(key: Str, pausing: Pausing, repeats: Int) -> (Bool, Bool) {
 test "a key that repeats does just what one press of it does" {
   set_time_limit(120s)
   key = each("escape", "p", "m", "space", "enter")
-  pausing = each(Pausing.not_at_all, Pausing.before_the_key, Pausing.while_it_is_down)
-  expect after_holding(key, pausing, 1) == after_holding(key, pausing, 0)
+  timing = each(PauseTiming.not_at_all, PauseTiming.before_the_key, PauseTiming.while_it_is_down)
+  expect after_holding(key, timing, 1) == after_holding(key, timing, 0)
 }
 
 test "after the Pause button has been used, Space still kicks and doesn't press it" {
@@ -355,10 +354,10 @@ test "after the Pause button has been used, Space still kicks and doesn't press 
   tab.click("On with the show")
   tab.key_down("space")
   wait(2s)
-  expect tab.texts(css(".routine")) == ["The cancan: in step"]
+  expect gauge(tab) == "The cancan: in step"
   tab.key_up("space")
   wait(200ms)
-  expect tab.texts(css(".routine")) == ["The cancan: out of step"] and tab.count(role(:dialog)) == 0
+  expect gauge(tab) == "The cancan: out of step" and tab.count(role(:dialog)) == 0
 }
 
 test "a show can be started over, and one that's abandoned gets no review" {
@@ -367,7 +366,7 @@ test "a show can be started over, and one that's abandoned gets no review" {
   tab.press("p")
   tab.click("Start over")
   wait(2600ms)
-  expect tab.texts(css(".tally dd")) == ["0 of 5", "10", "1:29"]
+  expect tally(tab) == ["0 of 5", "10", "1:29"]
   tab.press("p")
   tab.click("Choose a show")
   expect tab.is_visible("Play the Matinée") and tab.stored(:local, "scrapbook") is none

@@ -1,22 +1,17 @@
 // The pictures hold still while the words beside them change.
 import test_tabs { BoundingBox, BrowserTab, css }
-import ../helpers { start, tear_the_costume, wait_between, wait_for_the_replay, window_sizes }
+import ../helpers {
+  is_in_window, is_inside, start, tear_the_costume, wait_between, wait_for_the_replay, window_sizes,
+}
 
 with test_tabs
-
-fn is_inside(inner: BoundingBox, outer: BoundingBox) -> Bool {
-  outer.x <= inner.x
-    and inner.x + inner.width <= outer.x + outer.width
-    and outer.y <= inner.y
-    and inner.y + inner.height <= outer.y + outer.height
-}
 
 // The stage's picture, once the prompter's words have been seen to be whole and clear of it.
 fn stage_picture(tab: BrowserTab, width: Int, height: Int) -> BoundingBox {
   [picture, prompt, words] =
     tab.bounding_boxes(css(".inside, .prompt, .prompt > span")) else panic("the stage lacks a part")
-  window = BoundingBox { x: 0.0, y: 0.0, width: F64(width), height: F64(height) }
-  expect is_inside(words, prompt) and is_inside(prompt, window) and not words.overlaps(picture)
+  expect is_inside(words, prompt) and is_in_window(prompt, width, height)
+  expect not words.overlaps(picture)
   picture
 }
 

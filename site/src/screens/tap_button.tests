@@ -1,6 +1,8 @@
 // Taps that are made while other fingers are down.
 import test_tabs { BrowserTab, css, open_blank_tab, role, wait }
-import ../helpers { gauge, retake_note, start, tear_the_costume, wait_between }
+import ../helpers {
+  gauge, lit_buttons, retake_note, start, tear_the_costume, time_left, wait_between,
+}
 
 with test_tabs
 
@@ -22,8 +24,6 @@ fn tap_with(tab: BrowserTab, target: Str, finger: Int) {
   tab.finger_up(finger: finger)
 }
 
-fn lit_buttons(tab: BrowserTab) -> List<Text> { tab.texts(css(".pad [aria-pressed=true]")) }
-
 test "with a thumb on ↑, another finger switches the sound, pauses and goes on" {
   set_time_limit(120s)
   (width, height) = each((390, 800), (800, 390))
@@ -36,11 +36,11 @@ test "with a thumb on ↑, another finger switches the sound, pauses and goes on
 
   tap_with(tab, "Pause", 2)
   wait(5s)
-  expect tab.count(role(:dialog)) == 1 and tab.texts(css(".tally dd"))[2] == "1:18"
+  expect tab.count(role(:dialog)) == 1 and time_left(tab) == "1:18"
 
   tap_with(tab, "On with the show", 2)
   wait(500ms)
-  expect tab.count(role(:dialog)) == 0 and tab.texts(css(".tally dd"))[2] == "1:17"
+  expect tab.count(role(:dialog)) == 0 and time_left(tab) == "1:17"
   expect lit_buttons(tab) == [] and gauge(tab) == "The trot: out of step"
 
   tab.finger_up()
