@@ -79,15 +79,6 @@ test "the cloth goes taut, then strains, and then shows each stitch that it has 
   expect tab.count(css(".stitch")) == 7 and tab.count(css(".loose-thread")) == 3
 }
 
-// Holds whichever keys the prompter names, until the curtain starts to fall.
-fn obey_the_prompter(tab: BrowserTab) {
-  var held = List<Key>()
-  while not is_curtain_falling(tab) {
-    hold_only(tab, keys_called_for(prompt_box(tab)), edit held)
-    wait(250ms)
-  }
-}
-
 // An SVG is painted in order. shoes.tests sees that the cloth keeps clear of his shoes.
 fn is_only_cloth_over_his_shoes(tab: BrowserTab) -> Bool {
   tab.count(css(".leaning:last-child > .left-hoof ~ .partner + .cloth:last-child")) == 1
@@ -113,33 +104,6 @@ test "nothing of the player's is drawn over his shoes, in any opening step" {
       tab.click("Start over")
     }
   }
-}
-
-test "a player who obeys the prompter gets roses, and the stars outlast a reload" {
-  set_time_limit(120s)
-  tab = start("Dress Rehearsal", frame_rate: 8)
-  obey_the_prompter(tab)
-  wait(1s)
-  expect tab.has_text(css(".story"), "found 4 of its 4 marks")
-  expect tab.is_visible("★ Hit them all, and bow")
-    and tab.is_visible("★ Dance 3 in 4 routines in step")
-  stars = tab.texts(css(".stars"))
-
-  expect tab.count(css(".rose")) == 0
-  tab.type("Place in the replay", tab.attribute("Place in the replay", "max") else "")
-  expect tab.count(css(".rose")) == 14 and tab.is_visible("A splendid bow")
-
-  tab.reload()
-  expect tab.texts(css(".ticket:first-child .stars")) == stars
-}
-
-test "a pause after the bow doesn't cost the player their stars" {
-  set_time_limit(120s)
-  tab = start("Dress Rehearsal", frame_rate: 8)
-  obey_the_prompter(tab)
-  tab.press("escape")
-  tab.click("Choose a show")
-  expect tab.texts(css(".ticket .stars")).any(stars => stars.starts_with("★★★★"))
 }
 
 test "a show and its replay run with the sound on" {

@@ -150,3 +150,20 @@ pub fn notes_in(tab: BrowserTab) -> List<Text> {
 }
 
 pub fn retake_note(tab: BrowserTab, number: Int) { tab.click(in_note(number, ".again")) }
+
+pub fn retake_sign(tab: BrowserTab) -> List<Text> { tab.texts(css(".stage .retake")) }
+
+pub fn says_retake(tab: BrowserTab) -> Bool { tab.has_text(css(".newspaper"), "This was a retake") }
+
+// Where the replay draws each half, his shoes and a hoof, at each of these ticks.
+pub fn pictures_at(tab: BrowserTab, ticks: [Int]) -> List<List<Vector>> {
+  var pictures = List<List<Vector>>()
+  for tick in ticks {
+    tab.type("Place in the replay", "{tick}")
+    pictures.push(
+      [".front-half", ".back-half", ".partner", ".left-hoof"].map(part => place_of(tab, part))
+    )
+  }
+
+  pictures
+}

@@ -69,7 +69,8 @@ test "a note gives the commonest cause, and on a tie the one that came first" {
   expect commonest([:right, :left, :right, :left]) == :right
 }
 
-// This reads the ticket's words straight off the frames, and looks at no event or counter.
+// This reads README.md's rules for the notes straight off the frames, and looks at no event or
+// counter.
 fn plain_notes(frames: [Frame]) -> List<Note> {
   var notes = List<Note>()
   for tick, first in frames {

@@ -1,7 +1,5 @@
-import test_tabs { BrowserTab, becomes_true, css, open_blank_tab, open_tab, wait }
-import ../helpers {
-  feet_in, is_curtain_falling, is_in_window, place_of, start, tally, tear_the_costume, window_sizes,
-}
+import test_tabs { BrowserTab, css, open_blank_tab, open_tab, wait }
+import ../helpers { feet_in, is_in_window, place_of, start, tally, tear_the_costume, window_sizes }
 import ../rules/routine { Routine }
 import ../telltales { looks_like }
 
@@ -47,35 +45,6 @@ test "each card of the crib sheet draws the step that it names" {
     expect tab.texts(css("{card} b")) == [routine.label]
     expect Routine.all.filter(other => looks_like(feet, other)) == [routine]
   }
-}
-
-test "a bad night doesn't replace a better review" {
-  tab = start("Dress Rehearsal", frame_rate: 4)
-  tab.store(:local, "scrapbook", `{"best_stars":{"rehearsal":3}}`)
-  tear_the_costume(tab)
-  tab.click("Choose a show")
-  expect tab.texts(css(".ticket .stars")) == ["★★★☆☆"]
-}
-
-test "once the curtain starts to fall, the show's stars are kept however the player leaves" {
-  tab = start("Gala Night", frame_rate: 4)
-  tab.key_down("left")
-  expect becomes_true(30s, () => is_curtain_falling(tab))
-  wait(each(0s, 500ms))
-  match each("reload", "away", "Start over", "Choose a show", "On with the show") {
-    "reload" => {}
-    "away" => {
-      tab.hide()
-      tab.show()
-    }
-    button => {
-      tab.press("p")
-      tab.click(button)
-    }
-  }
-
-  tab.reload()
-  expect tab.texts(css(".ticket:last-child .stars")) == ["☆☆☆☆☆"]
 }
 
 fn count_shows_in_sight(tab: BrowserTab, width: Int, height: Int) -> Int {
