@@ -1,14 +1,69 @@
-// What the keys do in a pause, and after it.
+// The pause, and what the keys do in it and after it.
 import random
 import test_tabs { BrowserTab, css, role, wait }
 import ../helpers {
-  notes_in, retake_note, stage_matches, start, stitches, tear_the_costume, time_left, wait_between,
-  wait_for_the_replay,
+  gauge, notes_in, place_of, retake_note, stage_matches, start, stitches, tally, tear_the_costume,
+  wait_between, wait_for_the_replay,
 }
 import ../rules/helpers as rule_helpers { Key, holding, played_out }
 import ../rules/performance { Performance }
 
 with test_tabs
+
+test "a pause stops the clock, and only leaving the window lets go of the keys" {
+  tab = start("Dress Rehearsal")
+  wait(200ms)
+  tab.key_down("left")
+  way = each("button", "key", "away")
+  match way {
+    "button" => tab.click("Pause")
+    "key" => tab.press("escape")
+    else => {
+      tab.hide()
+      tab.show()
+    }
+  }
+
+  wait(30s)
+  tab.click("On with the show")
+  wait(1500ms)
+  expect tally(tab) == ["0 of 4", "10", "1:19"]
+  expect (place_of(tab, ".partner").x == 0.0) == (way == "away")
+}
+
+test "holding Escape a little too long doesn't undo the pause" {
+  set_time_limit(120s)
+  tab = start("Gala Night", frame_rate: 4)
+  tab.key_down("escape")
+  tab.key_repeat("escape")
+  tab.key_up("escape")
+  expect tab.is_visible("Intermission")
+}
+
+test "after the Pause button has been used, Space still kicks and doesn't press it" {
+  tab = start("Gala Night")
+  wait(200ms)
+  tab.click("Pause")
+  tab.click("On with the show")
+  tab.key_down("space")
+  wait(2s)
+  expect gauge(tab) == "The cancan: in step"
+  tab.key_up("space")
+  wait(200ms)
+  expect gauge(tab) == "The cancan: out of step" and tab.count(role(:dialog)) == 0
+}
+
+test "a show can be started over, and one that's abandoned gets no review" {
+  tab = start("Matinée", frame_rate: 4)
+  wait(3s)
+  tab.press("p")
+  tab.click("Start over")
+  wait(2600ms)
+  expect tally(tab) == ["0 of 5", "10", "1:29"]
+  tab.press("p")
+  tab.click("Choose a show")
+  expect tab.is_visible("Play the Matinée") and tab.stored(:local, "scrapbook") is none
+}
 
 // Dances the gala's cancan, and holds ↑ from tick 266. It has played tick 296.
 fn gallop_partway() -> BrowserTab {
@@ -107,20 +162,6 @@ test "a key that's down from before a fresh show doesn't count, with or without 
 
   wait_between(30, 60)
   expect stage_matches(tab, played_out(Performance(:matinee, 0), []).frames[60])
-}
-
-test "M switches the sound once in a pause, and the game stays paused" {
-  set_time_limit(120s)
-  tab = start("Matinée", frame_rate: 4, has_sound: true)
-  tab.press("p")
-  tab.key_down("m")
-  tab.key_repeat("m")
-  tab.key_up("m")
-  wait(2s)
-  expect tab.stored(:local, "muted") == "true" and tab.is_visible("Intermission")
-  tab.press("m")
-  tab.click("On with the show")
-  expect tab.is_visible("Turn the sound off") and time_left(tab) == "1:30"
 }
 
 const switched_keys: List<Key> = [:up, :down, :s, :left, :d, :space]

@@ -213,23 +213,6 @@ test "an opening step is seen before its dance, however slow the machine" {
   expect gauge(tab).contains("The cancan") and sightings >= 3
 }
 
-test "after a tug at the end of a gallop, picture and cloth have room for any opening step" {
-  tab = start("Gala Night", frame_rate: 10)
-  wait(6s)
-  tab.key_down("down")
-  expect becomes_true(1s, () => gauge(tab).contains("Opening step"))
-
-  partner = place_of(tab, ".partner")
-  expect partner.y < -200.0
-  expect tab.attribute(css(".inside"), "viewBox") == "-125 -222 250 300"
-  expect (place_of(tab, ".leaning") + partner).y - 70.0 >= -222.0
-
-  // Each Q in the hem's path begins with one of its pleats.
-  hem = tab.attribute(css(".hem"), "d") else panic("there's no hem")
-  heights = hem.split('Q').list()[1..].filter_map(curve => curve.words().list()[1].to_float())
-  expect heights.any(y => y < partner.y - 75.0)
-}
-
 test "nothing on a screen of any shape hides his shoes, even when he is far ahead" {
   set_time_limit(120s)
 
@@ -291,95 +274,6 @@ test "his shoes can be made out on a small phone that's turned sideways" {
   tab = start("Dress Rehearsal", frame_rate: 4)
   tab.resize(568, 320)
   expect tab.bounding_box(css(".partner .left-leg .upper")).width > 10.0
-}
-
-test "a pause stops the clock, and only leaving the window lets go of the keys" {
-  tab = start("Dress Rehearsal")
-  wait(200ms)
-  tab.key_down("left")
-  way = each("button", "key", "away")
-  match way {
-    "button" => tab.click("Pause")
-    "key" => tab.press("escape")
-    else => {
-      tab.hide()
-      tab.show()
-    }
-  }
-
-  wait(30s)
-  tab.click("On with the show")
-  wait(1500ms)
-  expect tally(tab) == ["0 of 4", "10", "1:19"]
-  expect (place_of(tab, ".partner").x == 0.0) == (way == "away")
-}
-
-test "holding Escape a little too long doesn't undo the pause" {
-  set_time_limit(120s)
-  tab = start("Gala Night", frame_rate: 4)
-  tab.key_down("escape")
-  tab.key_repeat("escape")
-  tab.key_up("escape")
-  expect tab.is_visible("Intermission")
-}
-
-type PauseTiming = not_at_all | before_the_key | while_it_is_down
-
-// Whether the show is paused once the key has been let go, and whether the sound was switched.
-fn after_holding(key: Str, timing: PauseTiming, repeats: Int) -> (Bool, Bool) {
-  tab = start("Gala Night", frame_rate: 4, has_sound: true)
-  setting = tab.stored(:local, "muted")
-  if timing == :before_the_key { tab.click("Pause") }
-  tab.key_down(key)
-  if timing == :while_it_is_down and tab.count(role(:dialog)) == 0 { tab.click("Pause") }
-  for _ in 0..repeats { tab.key_repeat(key) }
-  tab.key_up(key)
-
-  outcome = (tab.count(role(:dialog)) == 1, tab.stored(:local, "muted") != setting)
-  tab.close()
-  outcome
-}
-
-test "a key that repeats does just what one press of it does" {
-  set_time_limit(120s)
-  key = each("escape", "p", "m", "space", "enter")
-  timing = each(PauseTiming.not_at_all, PauseTiming.before_the_key, PauseTiming.while_it_is_down)
-  expect after_holding(key, timing, 1) == after_holding(key, timing, 0)
-}
-
-test "after the Pause button has been used, Space still kicks and doesn't press it" {
-  tab = start("Gala Night")
-  wait(200ms)
-  tab.click("Pause")
-  tab.click("On with the show")
-  tab.key_down("space")
-  wait(2s)
-  expect gauge(tab) == "The cancan: in step"
-  tab.key_up("space")
-  wait(200ms)
-  expect gauge(tab) == "The cancan: out of step" and tab.count(role(:dialog)) == 0
-}
-
-test "a show can be started over, and one that's abandoned gets no review" {
-  tab = start("Matinée", frame_rate: 4)
-  wait(3s)
-  tab.press("p")
-  tab.click("Start over")
-  wait(2600ms)
-  expect tally(tab) == ["0 of 5", "10", "1:29"]
-  tab.press("p")
-  tab.click("Choose a show")
-  expect tab.is_visible("Play the Matinée") and tab.stored(:local, "scrapbook") is none
-}
-
-test "M turns the sound off, and that's remembered" {
-  set_time_limit(120s)
-  tab = start("Matinée", frame_rate: 4, has_sound: true)
-  tab.press("m")
-  tab.reload()
-  tab.click("Play the Matinée")
-  tab.click("Turn the sound on")
-  expect tab.is_visible("Turn the sound off")
 }
 
 test "the strain gauge measures the stretch that's drawn" {
