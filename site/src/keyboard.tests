@@ -1,6 +1,10 @@
 // Keys that are held. G, R, M and P have their tests with Go, retakes, the speaker and the pause.
 import test_tabs { css, role, wait }
-import ./helpers { place_of, start }
+import ./helpers {
+  lit_buttons, notes_in, place_of, stage_matches, start, stitches, tear_the_costume, wait_between,
+}
+import ./rules/helpers as rule_helpers { Hold, played_out }
+import ./rules/performance { Performance }
 import ./rules/vector { Vector }
 
 with test_tabs
@@ -24,6 +28,43 @@ test "with two keys down for one direction, letting go of one changes nothing" {
   wait(2s)
   expect place_of(tab, ".partner") == Vector { y: -58.0 }
   expect tab.texts(css(".strain")) == ["The cloth: bunched"]
+}
+
+test "opposite keys are both lit, and come to the same as holding nothing" {
+  set_time_limit(120s)
+  idle = played_out(Performance(:rehearsal, 0), []).frames
+  tab = start("Dress Rehearsal", frame_rate: 4)
+  tab.key_down("left")
+  tab.key_down("right")
+  wait_between(0, 271)
+  expect lit_buttons(tab) == ["←", "→"] and stitches(tab) == "10" and stage_matches(tab, idle[271])
+  wait_between(271, 272)
+  expect stitches(tab) == "9" and stage_matches(tab, idle[272])
+
+  tab.key_up("left")
+  tab.key_up("right")
+  tear_the_costume(tab)
+  expect notes_in(tab)[0] == "0:00 trot fumbled, 20% in step, too far behind: hold ↑"
+}
+
+test "a key does nothing with Ctrl, Alt or Command, and works as usual with Shift" {
+  modifier = each("ctrl", "alt", "meta", "shift")
+  holds: List<Hold> = if modifier == "shift" { [Hold { key: :right }] } else { [] }
+  tab = start("Dress Rehearsal", frame_rate: 4)
+  tab.key_down(modifier)
+  tab.key_down("right")
+  wait_between(0, 30)
+  expect stage_matches(tab, played_out(Performance(:rehearsal, 0), holds).frames[30])
+  expect lit_buttons(tab) == if modifier == "shift" { ["→"] } else { [] }
+}
+
+test "Command lets go of a key that's already held, and no other modifier does" {
+  modifier = each("ctrl", "alt", "meta", "shift")
+  tab = start("Dress Rehearsal", frame_rate: 4)
+  tab.key_down("right")
+  expect lit_buttons(tab) == ["→"]
+  tab.key_down(modifier)
+  expect lit_buttons(tab) == if modifier == "meta" { [] } else { ["→"] }
 }
 
 type PauseTiming = not_at_all | before_the_key | while_it_is_down

@@ -1,5 +1,5 @@
 // Which stars are saved, and that they stay saved.
-import test_tabs { BrowserTab, becomes_true, css, wait }
+import test_tabs { BrowserTab, becomes_true, css, open_blank_tab, wait }
 import ./helpers {
   feet_in, hold_only, is_curtain_falling, keys_called_for, prompt_box, retake_note, retake_sign,
   says_retake, stage_matches, start, tear_the_costume, wait_between, wait_for_the_replay,
@@ -54,6 +54,22 @@ test "a bad night doesn't replace a better review" {
   tear_the_costume(tab)
   tab.click("Choose a show")
   expect tab.texts(css(".ticket .stars")) == ["★★★☆☆"]
+}
+
+test "saved stars that can't be read count as none, and the next show's are saved" {
+  tab = open_blank_tab()
+  tab.store(:local, "scrapbook", "not stars")
+  tab.visit("/")
+  tab.set_frame_rate(4)
+  expect tab.texts(css(".ticket b")) == ["Dress Rehearsal", "Matinée", "Gala Night"]
+  expect tab.count(css(".ticket .stars")) == 0
+
+  tab.press("m")
+  tab.click("Play the Matinée")
+  tear_the_costume(tab)
+  tab.click("Choose a show")
+  expect tab.count(css(".ticket .stars")) == 1
+  expect tab.texts(css(".ticket:nth-child(2) .stars")) == ["☆☆☆☆☆"]
 }
 
 test "once the curtain starts to fall, the show's stars are kept however the player leaves" {

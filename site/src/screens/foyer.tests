@@ -26,6 +26,17 @@ test "the foyer has a horse on the move, and a card for every step" {
   expect place_of(tab, ".front-half").x > -200.0
 }
 
+test "with reduced motion, the foyer's horse stays in its first place" {
+  set_time_limit(120s)
+  tab = open_blank_tab()
+  tab.set_reduced_motion(true)
+  tab.visit("/")
+  tab.set_frame_rate(4)
+  first = [".front-half", ".back-half"].map(half => place_of(tab, half))
+  wait(6s)
+  expect [".front-half", ".back-half"].map(half => place_of(tab, half)) == first
+}
+
 test "the foyer tells of the notes and of retakes" {
   tab = open_tab("/")
   for words in ["director's notes", "Take it from here", "A retake's stars aren't saved"] {

@@ -3,7 +3,7 @@ import random
 import test_tabs { BrowserTab, css, role, wait }
 import ../helpers {
   gauge, notes_in, place_of, retake_note, stage_matches, start, stitches, tally, tear_the_costume,
-  wait_between, wait_for_the_replay,
+  time_left, wait_between, wait_for_the_replay,
 }
 import ../rules/helpers as rule_helpers { Key, holding, played_out }
 import ../rules/performance { Performance }
@@ -63,6 +63,34 @@ test "a show can be started over, and one that's abandoned gets no review" {
   tab.press("p")
   tab.click("Choose a show")
   expect tab.is_visible("Play the Matinée") and tab.stored(:local, "scrapbook") is none
+}
+
+test "P doesn't end a pause, and neither P nor Escape pauses the foyer or a replay" {
+  set_time_limit(120s)
+  tab = start("Matinée", frame_rate: 4)
+  tab.press("p")
+  tab.press("p")
+  wait(2s)
+  expect tab.is_visible("Intermission") and time_left(tab) == "1:30"
+
+  tab.click("Choose a show")
+  for key in ["p", "escape"] {
+    tab.press(key)
+    expect tab.count(role(:dialog)) == 0 and tab.is_visible("Play the Matinée")
+  }
+
+  tab.click("Play the Matinée")
+  wait(1s)
+  wait_between(0, 60)
+  expect stage_matches(tab, played_out(Performance(:matinee, 0), []).frames[60])
+
+  tear_the_costume(tab)
+  for key in ["p", "escape"] {
+    tab.type("Place in the replay", "0")
+    tab.press(key)
+    wait(1500ms)
+    expect tab.count(role(:dialog)) == 0 and tab.has_text(css(".clock"), "0:01 /")
+  }
 }
 
 // Dances the gala's cancan, and holds ↑ from tick 266. It has played tick 296.

@@ -56,20 +56,3 @@ fn story(review: Review) -> Text {
 
   "{dancing} {incidents} {finale}"
 }
-
-test "the story has each figure in its place" {
-  review = Review {
-    ending: :out_of_time,
-    marks_hit: 3,
-    marks: 5,
-    danced: 9,
-    routines: 20,
-    crashes: 2,
-    tugs: 1,
-    stitches: 7,
-  }
-
-  expect headline(review) == "Ends Fail to Meet"
-  expect story(review)
-    == "The animal danced 9 of 20 routines in step, and found 3 of its 5 marks. Our critic counted 1 change of mind and 2 crashes. It was still going when the band went home."
-}

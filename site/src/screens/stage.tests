@@ -1,9 +1,11 @@
 import test_tabs { becomes_true, css, open_tab, role, wait }
 import ../footwork { Feet }
 import ../helpers {
-  feet_in, gauge, is_in_window, place_of, prompt_box, retake_note, start, stitches, tally,
-  tear_the_costume, window_sizes,
+  feet_in, gauge, is_in_window, notes_in, place_of, prompt_box, retake_note, stage_matches, start,
+  stitches, tally, tear_the_costume, wait_between, window_sizes,
 }
+import ../rules/helpers as rule_helpers { played_out }
+import ../rules/performance { Performance }
 import ../rules/routine { Routine }
 import ../telltales { looks_like }
 
@@ -73,6 +75,41 @@ test "a nudge leaves his mind alone, and a firm tug changes it" {
   expect gauge(tab) == "Opening step: watch his feet"
   wait(500ms)
   expect gauge(tab).contains("The right wheel")
+}
+
+test "he can be tugged into a reverse, and followed into the wings" {
+  set_time_limit(120s)
+  tab = start("Matinée", frame_rate: 4)
+  tab.key_down("down")
+  wait_between(0, 36)
+  expect not tab.has_text(css(".news"), "Gerald:")
+  wait_between(36, 37)
+  expect tab.has_text(css(".news"), "Gerald:")
+  tab.key_up("down")
+
+  wait_between(37, 141)
+  tab.key_down("down")
+  wait_between(141, 191)
+  expect not tab.is_visible("A thud. The stage manager says a word.")
+  wait_between(191, 192)
+  expect tab.is_visible("A thud. The stage manager says a word.")
+  wait_between(192, 261)
+  expect stitches(tab) == "10"
+  tab.key_up("down")
+
+  tear_the_costume(tab)
+  expect notes_in(tab)[1] == "0:00 reverse danced, 100% in step"
+  expect tab.texts(css(".highlights button"))[0] == "0:03 Straight into the wings"
+}
+
+test "as the last stitch goes, there's a rip, and the prompter calls for the curtain" {
+  tab = start("Dress Rehearsal", frame_rate: 4)
+  tab.key_down("left")
+  wait_between(0, 211)
+  expect stitches(tab) == "1" and tab.is_visible("That told him. Now let go!")
+  wait_between(211, 212)
+  expect stitches(tab) == "0" and tab.is_visible("Curtain! Somebody get the curtain!")
+  expect tab.is_visible("R-r-r-rip. It's suddenly very drafty.")
 }
 
 test "in every show, his shoes are seen to give a routine away for a second before he dances it" {
@@ -199,6 +236,22 @@ test "the curtain has had its time to rise before the first tick is played" {
     () => wait(Duration.from_ms(times.sum().to_int_clamped())),
   )
   expect gauge(tab) == "Opening step: watch his feet"
+}
+
+test "with reduced motion there's no curtain to see, but the first tick waits just as long" {
+  set_time_limit(120s)
+  is_reduced = each(false, true)
+  tab = open_tab("/")
+  tab.set_reduced_motion(is_reduced)
+  tab.press("m")
+  tab.click("Play the Gala Night")
+  expect tab.is_visible(css(".curtain")) == not is_reduced
+
+  frames = played_out(Performance(:gala, 0), []).frames
+  wait(1s)
+  expect stage_matches(tab, frames[0])
+  wait_between(0, 1)
+  expect stage_matches(tab, frames[1])
 }
 
 test "an opening step is seen before its dance, however slow the machine" {
