@@ -18,8 +18,8 @@ view Page() {
     on.keyup={controls.release(:keyboard(event.code))}
   >
     match game.scene {
-      :foyer => <Foyer/>
-      :stage => <Stage key={game.attempt}/>
+      :foyer(is_first_visit) => <Foyer is_first_visit={is_first_visit}/>
+      :performing | :paused => <Stage key={game.attempt}/>
       :seats => <Seats/>
     }
   </main>

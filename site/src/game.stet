@@ -1,4 +1,4 @@
-// The performance that's under way.
+// Where the player is, and the performance that's under way.
 import ./commentary
 import ./controls
 import ./metronome { Metronome }
@@ -11,7 +11,7 @@ import ./scrapbook
 import ./screening
 import ./sound/speaker
 
-pub type Scene = foyer | stage | seats
+pub type Scene = foyer(is_first_visit: Bool) | performing | paused | seats
 
 const curtain_time = 1s
 
@@ -19,8 +19,7 @@ const curtain_time = 1s
 const count_in_ticks = 2 * ticks_per_second
 claim count_in_ticks >= seam.grace_ticks
 
-pub var scene = Scene.foyer
-pub var is_paused = false
+pub var scene = Scene.foyer(true)
 
 // A fresh show draws the stage anew. A retake leaves it in place, with any fingers on its buttons.
 pub var attempt = 0
@@ -40,53 +39,53 @@ pub live is_retake = @performance.retaken_at is not none
 pub live is_over = @count_in == 0 and @performance.is_over()
 
 pub fn begin(show: Show) {
-  go_on(Performance(show, Random.below(1_000_000_000)))
+  put_on_stage(Performance(show, Random.below(1_000_000_000)))
   @attempt += 1
   controls.release_all()
 }
 
 // Goes back to a tick of the performance whose notes were last shown.
 pub fn retake(tick: Int) {
-  go_on(screening.retake(tick))
+  put_on_stage(screening.retake(tick))
   @retakes += 1
 }
 
 pub fn retake_again() {
-  if @scene == :stage and @performance.retaken_at is some(tick) { retake(tick) }
+  if @scene is :performing | :paused and @performance.retaken_at is some(tick) { retake(tick) }
 }
 
-pub fn back_to_the_notes() {
-  @scene = :seats
-  @is_paused = false
-}
+pub fn back_to_the_notes() { @scene = :seats }
 
 pub fn say_go() {
-  if @scene == :stage and not @is_paused { @says_go = true }
+  if @scene == :performing { @says_go = true }
 }
 
-fn go_on(take performance: Performance) {
+fn put_on_stage(take performance: Performance) {
   @performance = performance
   @says_go = false
   @count_in = if @is_retake { count_in_ticks } else { 0 }
-  @scene = :stage
-  @is_paused = false
+  @scene = :performing
   screening.stop()
   speaker.wake()
 }
 
 pub fn leave() {
-  @scene = :foyer
+  @scene = :foyer(false)
   screening.stop()
 }
 
 // The keys that are down stay down, and the pause screen goes on listening for them.
 pub fn pause() {
-  @is_paused = @scene == :stage
+  if @scene != :performing { return }
+
+  @scene = :paused
   if @count_in > 0 { @count_in = count_in_ticks }
   controls.release_buttons()
 }
 
-pub fn resume() { @is_paused = false }
+pub fn resume() {
+  if @scene == :paused { @scene = :performing }
+}
 
 // A key that's let go in another window is never reported, and the show shouldn't go on unwatched.
 task pause_when_away {
@@ -98,7 +97,7 @@ task pause_when_away {
 }
 
 task perform {
-  run while @scene == :stage and not @is_paused
+  run while @scene == :performing
   restart on @attempt, @retakes
 
   if @now.tick == 0 and not @is_retake { await sleep(curtain_time) }

@@ -30,7 +30,7 @@ pub fn press(event: KeyEvent) {
 
 fn hold(event: KeyEvent) {
   // A key that goes down off the stage keeps its usual job, but may still be held for a retake.
-  if controls.hold_key(event) and game.scene == :stage and not game.is_paused {
+  if controls.hold_key(event) and game.scene == :performing {
     event.prevent_default()
     if controls.control_for(event.code) == :go and not event.repeat { game.say_go() }
   }

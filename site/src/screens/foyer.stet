@@ -16,10 +16,10 @@ table billing(show: Show) -> Str {
   :gala      => "Quick feet, wild whims and a wedding cake."
 }
 
-pub view Foyer() {
+pub view Foyer(is_first_visit: Bool) {
   // A player who comes back wants a show, with as much of the poster above it as there's room for.
   task offer_the_shows {
-    if game.attempt == 0 { return }
+    if is_first_visit { return }
     Window.scroll("html", 0, 0)
     Window.scroll_into_view("tickets")
   }

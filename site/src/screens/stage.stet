@@ -57,6 +57,6 @@ pub view Stage() {
     if game.is_over or not game.is_retake {
       <div class="curtain" class.falling={game.is_over}></div>
     }
-    if game.is_paused { <Intermission/> }
+    if game.scene == :paused { <Intermission/> }
   </section>
 }
