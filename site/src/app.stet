@@ -1,5 +1,4 @@
 // The Back Half: a game in which the player is the rear of a pantomime horse.
-import ./controls
 import ./game
 import ./keyboard
 import ./scrapbook
@@ -12,11 +11,7 @@ import ./sound/speaker
 claim never uses Storage.set except [scrapbook.save_stars, speaker.toggle]
 
 view Page() {
-  <main
-    class="dark"
-    on.keydown={keyboard.press(event)}
-    on.keyup={controls.release(:keyboard(event.code))}
-  >
+  <main class="dark" on.keydown={keyboard.key_down(event)} on.keyup={keyboard.key_up(event)}>
     match game.scene {
       :foyer(is_first_visit) => <Foyer is_first_visit={is_first_visit}/>
       :performing | :paused => <Stage key={game.attempt}/>

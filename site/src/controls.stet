@@ -11,17 +11,6 @@ pub table Control | label: Str | symbol: Str {
   go              | "Go"       | "Go"
 }
 
-// These are physical keys, so WASD is in the same place on any layout.
-pub table control_for(code: Str) -> Control? {
-  "ArrowUp" or "KeyW"    => :forward
-  "ArrowLeft" or "KeyA"  => :left
-  "ArrowDown" or "KeyS"  => :back
-  "ArrowRight" or "KeyD" => :right
-  "Space"                => :kick
-  "KeyG"                 => :go
-  else                   => none
-}
-
 // Two keys can hold one control, and letting go of one of them mustn't release it.
 pub type Holder = keyboard(code: Text) | pointer(id: Int)
 
@@ -36,16 +25,6 @@ pub live input = Input {
 pub fn is_held(control: Control) -> Bool { @held.any((_, other) => other == control) }
 
 pub fn hold(holder: Holder, control: Control) { @held[holder] = control }
-
-// Returns whether this key holds a control.
-pub fn hold_key(event: KeyEvent) -> Bool {
-  // A Mac doesn't report a key that's let go while Command is down.
-  if event.meta { release_all() }
-  if event.ctrl or event.meta or event.alt { return false }
-  control = control_for(event.code) else return false
-  hold(:keyboard(event.code), control)
-  true
-}
 
 pub fn release(holder: Holder) { _ = @held.swap_remove(holder) }
 

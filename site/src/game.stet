@@ -1,6 +1,6 @@
 // Where the player is, and the performance that's under way.
 import ./commentary
-import ./controls
+import ./controls { Control, Holder }
 import ./metronome { Metronome }
 import ./rules/horse { Input }
 import ./rules/performance { Performance }
@@ -56,8 +56,11 @@ pub fn retake_again() {
 
 pub fn back_to_the_notes() { @scene = :seats }
 
-pub fn say_go() {
-  if @scene == :performing { @says_go = true }
+// A key or a button has gone down. It's held on any screen, ready for a retake or a pause's end,
+// but only a fresh press during a show says Go.
+pub fn press(holder: Holder, control: Control, is_repeat: Bool = false) {
+  controls.hold(holder, control)
+  if control == :go and not is_repeat and @scene == :performing { @says_go = true }
 }
 
 fn put_on_stage(take performance: Performance) {

@@ -11,7 +11,7 @@ pub view Intermission() {
     style.width="min(72rem, 94vw)"
     style.max-width="none"
     on.close={game.resume()}
-    on.keydown={press(event)}
+    on.keydown={keyboard.key_down_in_pause(event)}
   >
     <div class="stack">
       <h2>"Intermission"</h2>
@@ -29,13 +29,4 @@ pub view Intermission() {
       <Crib/>
     </div>
   </dialog.Dialog>
-}
-
-// A key that's pressed in a dialog doesn't reach the page by itself.
-fn press(event: KeyEvent) {
-  // A key that has been down since before the pause mustn't end it.
-  if event.repeat and event.key is "Escape" | " " { event.prevent_default() }
-
-  // Escape is left to close the dialog.
-  if event.key != "Escape" { keyboard.press(event) }
 }

@@ -11,10 +11,7 @@ pub view Pad() {
         tabindex="-1"
         aria-label={control.label}
         aria-pressed={controls.is_held(control)}
-        on.pointerdown={
-          controls.hold(:pointer(event.id), control)
-          if control == :go { game.say_go() }
-        }
+        on.pointerdown={game.press(:pointer(event.id), control)}
         on.pointermove={}
         on.pointerup={controls.release(:pointer(event.id))}
         on.pointercancel={controls.release(:pointer(event.id))}
