@@ -4,10 +4,10 @@
 Stet's test tabs can't tell whether anything is played.
 """
 import os
-import sys
 
-sys.dont_write_bytecode = True
-from in_sight import open_tab, serve
+from support.browser import open_tab
+from support.server import serve
+from support.steps import start
 
 COUNT_NOTES = """{
   window.notes = 0;
@@ -20,9 +20,10 @@ COUNT_NOTES = """{
 
 
 def press(tab, letter):
-    for kind in ["keyDown", "keyUp"]:
-        tab.call("Input.dispatchKeyEvent", type=kind, key=letter, code=f"Key{letter.upper()}")
-    tab.run("tick()")
+    code = f"Key{letter.upper()}"
+    tab.key_down(letter, code)
+    tab.key_up(letter, code)
+    tab.play(1)
 
 
 def plays_after_pause(tab, presses_of_m):
@@ -31,19 +32,20 @@ def plays_after_pause(tab, presses_of_m):
         press(tab, "m")
     assert tab.ask("dialog", "open"), "the game isn't paused"
     tab.ask("dialog .primary", "click()")
-    tab.run("(async () => { notes = 0; for (let i = 0; i < 120; i++) await tick() })()")
+    tab.run("notes = 0")
+    tab.play(120)
     return tab.run("notes > 0")
 
 
 if __name__ == "__main__":
     address = serve(os.environ["SITE"])
     with open_tab() as tab:
-        tab.call("Page.addScriptToEvaluateOnNewDocument", source=COUNT_NOTES)
-        tab.start(address, "Matinée")
+        tab.run_in_each_page(COUNT_NOTES)
+        start(tab, address, "Matinée")
         assert plays_after_pause(tab, 2), "the band is silent after M was pressed twice"
         assert not plays_after_pause(tab, 1), "the band plays on after M"
 
         # The setting outlasts a reload, so this show begins with the sound off.
-        tab.start(address, "Matinée")
+        start(tab, address, "Matinée")
         assert not plays_after_pause(tab, 0), "the band plays with the sound off"
         assert plays_after_pause(tab, 1), "the band is silent after M turned the sound on"
