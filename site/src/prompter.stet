@@ -53,7 +53,9 @@ fn wording(call: Call) -> Text {
   match call {
     :curtain => "Curtain! Somebody get the curtain!"
     :let_go => "That told him. Now let go!"
-    :dance(routine) => "Now {answer_to(if routine == :gallop { :trot } else { routine })}!"
+    // A gallop has the trot's key, and once he's off it's too late to say "early".
+    :dance(:gallop) => "Now {answer_to(:trot)}!"
+    :dance(routine) => "Now {answer_to(routine)}!"
     :tug(routine, tug) => "A {routine.label}? Not here! Hold {key_for(tug)} to tug him out of it."
     :get_ready(routine) =>
       "{telltale_of(routine)}: that's a {routine.label}. Get ready to {answer_to(routine)}."

@@ -1,7 +1,7 @@
 // The replay that's being watched.
 import ./commentary
 import ./metronome { Metronome }
-import ./rules/notes { note_at, notes_on }
+import ./rules/notes { note_covering, notes_on }
 import ./rules/performance { Performance }
 import ./rules/replay { Replay }
 import ./rules/review { Review }
@@ -21,7 +21,7 @@ pub live highlights = commentary.highlights(@performance.frames)
 pub live recent_event = commentary.recent_event(@film.frames, @film.tick)
 
 // A note is known by its first tick.
-pub live current_note = note_at(@notes, @film.tick)?.tick
+pub live current_note = note_covering(@notes, @film.tick)?.tick
 
 pub fn open(performance: Performance) {
   @performance = performance

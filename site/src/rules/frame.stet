@@ -69,6 +69,8 @@ pub fn Frame.ending(self) -> Ending? {
   }
 
   if @mind.routine == :bow and @mind.is_finished() { return :bowed }
+
+  // He has to finish the routine that hit the last mark, and then bow, so there's time for two.
   overtime = if @next_mark() is none { 2 * (@mind.opening_ticks + dance_ticks) } else { 0 }
   if @tick >= @show.ticks() + overtime { :out_of_time } else { none }
 }
@@ -108,31 +110,31 @@ pub fn Frame.next(self, input: Input, idea: Routine) -> Frame {
   later.horse.follow(input, @seam.is_split())
   later.seam = @seam.next(later.horse.strain())
 
-  if later.mind.age == 0 { later.note_new_routine(@mind) }
-  later.note_wear(@seam)
-  later.note_crashes(edge)
+  if later.mind.age == 0 { later.record_new_routine(@mind) }
+  later.record_wear(@seam)
+  later.record_crashes(edge)
   if not later.seam.is_split() {
-    later.note_dancing()
-    later.note_mark()
+    later.record_dancing()
+    later.record_mark()
   }
 
   later
 }
 
-fn Frame.note_new_routine(edit self, earlier: Mind) {
+fn Frame.record_new_routine(edit self, earlier: Mind) {
   if not earlier.is_finished() { @events.push(:talked_out_of(earlier.routine)) }
   @ticks_in_step = 0
   @has_bumped = false
 }
 
-fn Frame.note_wear(edit self, earlier: Seam) {
+fn Frame.record_wear(edit self, earlier: Seam) {
   if @seam.is_split() { @split_for += 1 }
   if @seam.stitches < earlier.stitches {
     @events.push(if @seam.is_split() { :split } else { :lost_stitch })
   }
 }
 
-fn Frame.note_crashes(edit self, edge: Edge?) {
+fn Frame.record_crashes(edit self, edge: Edge?) {
   if edge is some(hit) and not @has_bumped {
     @has_bumped = true
     @events.push(:bumped(hit))
@@ -146,7 +148,7 @@ fn Frame.note_crashes(edit self, edge: Edge?) {
   }
 }
 
-fn Frame.note_dancing(edit self) {
+fn Frame.record_dancing(edit self) {
   if @mind.is_committed() and @horse.is_in_step(@mind) { @ticks_in_step += 1 }
   if @mind.is_finished() {
     is_together = @ticks_in_step >= ticks_in_step_needed
@@ -154,7 +156,7 @@ fn Frame.note_dancing(edit self) {
   }
 }
 
-fn Frame.note_mark(edit self) {
+fn Frame.record_mark(edit self) {
   if @next_mark() is some(mark) and @horse.is_on(mark) {
     @marks_hit += 1
     @events.push(:hit_mark(@marks_hit))

@@ -25,6 +25,11 @@ pub type Outcome =
 // `tick` is the opening step's first.
 pub data Note { key tick: Int, routine: Routine, outcome: Outcome }
 
+// The note on the routine that he's in at this frame.
+fn Note.new(now: Frame, outcome: Outcome) -> Note {
+  Note { tick: now.tick - now.mind.age, routine: now.mind.routine, outcome }
+}
+
 // The notes on a show that's over. They're taken from the same events that the critic counts.
 pub fn notes_on(frames: [Frame]) -> List<Note> {
   claim if Review(frames) returns review {
@@ -40,15 +45,14 @@ pub fn notes_on(frames: [Frame]) -> List<Note> {
     for i, event in now.events {
       invariant agree(notes, frames[..tick].flat_map(moment => moment.events) + now.events[..i])
 
-      if note_for(frames, now, event) is some(note) { notes.push(note) }
+      if note_if_routine_ends(frames, now, event) is some(note) { notes.push(note) }
     }
   }
 
   // No event ends a routine that's cut short.
   last_whole = frames.last_where(now => not now.seam.is_split()) else panic("a show starts whole")
   has_split = last_whole.tick < frames.size - 1
-  unfinished =
-    note_on(last_whole, if has_split { :cut_short_by_split } else { :cut_short_by_clock })
+  unfinished = Note(last_whole, if has_split { :cut_short_by_split } else { :cut_short_by_clock })
   if notes.last()?.tick != unfinished.tick { notes.push(unfinished) }
   notes
 }
@@ -61,27 +65,23 @@ spec fn agree(notes: [Note], events: [Event]) -> Bool {
       == events.count(event => event is :talked_out_of(_))
 }
 
-// The note that's for this tick. The last one lasts to the end, even after a split.
-pub fn note_at(notes: [Note], tick: Int) -> read Note? {
+// A note lasts until the next one begins. The last one lasts to the end, even after a split.
+pub fn note_covering(notes: [Note], tick: Int) -> read Note? {
   notes.last_where(note => note.tick <= tick)
 }
 
 // The note on the routine that this event ends, if it ends one.
-fn note_for(frames: [Frame], now: Frame, event: Event) -> Note? {
+fn note_if_routine_ends(frames: [Frame], now: Frame, event: Event) -> Note? {
   percent = now.ticks_in_step * 100 / dance_ticks
   match event {
-    :danced(_) => note_on(now, :danced(percent))
+    :danced(_) => Note(now, :danced(percent))
     :fumbled(_) => {
       dance = frames[now.tick + 1 - dance_ticks..=now.tick]
-      note_on(now, :fumbled(percent, commonest(dance.filter_map(cause_at))))
+      Note(now, :fumbled(percent, commonest(dance.filter_map(cause_at))))
     }
-    :talked_out_of(_) => note_on(frames[now.tick - 1], :talked_out_of(now.mind.routine))
+    :talked_out_of(_) => Note(frames[now.tick - 1], :talked_out_of(now.mind.routine))
     else => none
   }
-}
-
-fn note_on(now: Frame, outcome: Outcome) -> Note {
-  Note { tick: now.tick - now.mind.age, routine: now.mind.routine, outcome }
 }
 
 fn cause_at(now: Frame) -> Cause? {

@@ -158,5 +158,5 @@ test "the clock cuts short a step that begins on the very last tick" {
 
 test "a note lasts from its first tick until the next note's" {
   notes = notes_holding(:matinee, [Hold { key: :left }])
-  expect [0, 36, 37, 421].map(tick => note_at(notes, tick)?.tick) == [0, 0, 37, 37]
+  expect [0, 36, 37, 421].map(tick => note_covering(notes, tick)?.tick) == [0, 0, 37, 37]
 }

@@ -38,6 +38,8 @@ pub fn input_for(now: Frame) -> Input {
 // The tug that would do most good without toppling a prop, if the routine that he's showing is a
 // bad one.
 pub fn tug_to_make(now: Frame) -> Direction? {
+  // A cancan goes nowhere, so it never leads him astray, even where another routine would get him
+  // on. After the last mark, there's nowhere to steer him.
   routine = now.mind.routine
   if routine == :cancan or now.next_mark() is none { return none }
 
