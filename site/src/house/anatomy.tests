@@ -1,10 +1,9 @@
-import ../rules/helpers { ragged_performance }
+import ../rules/helpers { ragged_performance, understudy_performance }
 import ../rules/show { Show }
-import ../rules/understudy
 import ../rules/vector { Vector }
 
 test "the horse's two haunches are drawn exactly over the recorded places" {
-  frames = understudy.perform(:gala, 1).frames
+  frames = understudy_performance(:gala, 1).frames
   for tick in 0..frames.size by 7 {
     now = frames[tick]
     haunches = pose(now).filter(shape => shape.from_radius == girth and shape.from == shape.to)
@@ -15,7 +14,8 @@ test "the horse's two haunches are drawn exactly over the recorded places" {
 
 // Frames from all through three shows, in which he faces every way and the costume splits.
 fn assorted_frames() -> List<Frame> {
-  performances = [understudy.perform(:gala, 1)] + Show.all.map(show => ragged_performance(show, 1))
+  performances =
+    [understudy_performance(:gala, 1)] + Show.all.map(show => ragged_performance(show, 1))
   frames: List<Frame> =
     performances.flat_map(performance => performance.frames.filter(now => now.tick % 13 == 0))
   expect frames.any(now => now.seam.is_split()) and frames.any(now => now.horse.kicked_for > 0)

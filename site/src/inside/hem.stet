@@ -19,7 +19,7 @@ const footroom = 76.0
 // A pleat runs from the hem out to a point that's fixed to the player. `tension` is 1 at the
 // warning.
 pub data Pleat { hem: Vector, anchor: Vector }
-pub data Hem { pleats: List<Pleat>, partner: Vector, tension: F64 }
+pub data Hem { pleats: List<Pleat>, tension: F64 }
 
 pub fn Pleat.at(self, share: F64) -> Vector { between(@hem, @anchor, share) }
 
@@ -43,7 +43,7 @@ pub fn Hem.new(horse: Horse, tick: Int) -> Hem {
     }
   })
 
-  Hem { pleats, partner, tension }
+  Hem { pleats, tension }
 }
 
 fn outline(index: Int, partner: Vector, waist: F64) -> Vector {

@@ -6,6 +6,16 @@ import ./show { Show }
 import ./understudy
 import ./vector { Vector }
 
+pub fn understudy_performance(show: Show, seed: Int) -> Performance {
+  var performance = Performance(show, seed)
+  while not performance.is_over() {
+    input = understudy.input_for(performance.now())
+    performance.advance(input)
+  }
+
+  performance
+}
+
 // A whole show, by a back half that keeps breaking off to hold any keys at all for up to 3 seconds.
 // A hasty one also taps Go at any moment, about once a second.
 pub fn ragged_performance(show: Show, seed: Int, is_hasty: Bool = false) -> Performance {

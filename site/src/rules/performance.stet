@@ -33,13 +33,8 @@ pub type Performance {
       and identical(@frames[tick], played.0)
       and identical(@imaginations[tick], played.1)
   }
-  // It's only ever played on.
+  // It's only ever played on, so nothing that has been recorded ever changes.
   claim every method { @continues(old self) }
-  // Nothing that has been recorded ever changes.
-  claim every method {
-    @frames.size >= old @frames.size
-      and every tick in 0..old @frames.size { identical(@frames[tick], (old @frames)[tick]) }
-  }
 
 pub fn Performance.new(show: Show, seed: Int) -> Performance {
   claim result.retaken_at is none

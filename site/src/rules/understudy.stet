@@ -3,9 +3,7 @@
 import ./frame { Frame }
 import ./horse { Input }
 import ./improvising
-import ./performance { Performance }
 import ./routine { Direction, Routine, dance_ticks, instead_of }
-import ./show { Show }
 import ./vector { Vector }
 
 // Like a person, it takes a moment to read an opening step, and ignores a small drift.
@@ -14,12 +12,6 @@ const slack = 10.0
 
 // A tug has to save this many centimeters of walking to be worth the time.
 const worthwhile_saving = 150.0
-
-pub fn perform(show: Show, seed: Int) -> Performance {
-  var performance = Performance(show, seed)
-  while not performance.is_over() { performance.advance(input_for(performance.now())) }
-  performance
-}
 
 pub fn input_for(now: Frame) -> Input {
   mind = now.mind
